@@ -1,0 +1,40 @@
+// History is a fixed list of topics, such as the roof in the 1930s, with one fact about each.
+import ./house { Decade, Part, decade_count }
+
+pub type Subject = part(Part)
+
+pub data Topic { decade: Decade, subject: Subject }
+
+pub type Fact =
+  | nothing  // Also the fact about any time before the first decade.
+  | sound
+  | broken
+
+const subject_count = 6
+pub const topic_count = decade_count * subject_count
+
+// A topic's place in history. Facts are worked out in this order.
+pub type Place = Int where 0 <= it < topic_count
+
+fn Subject.position(self) -> Int {
+  match self {
+    :part(part) => Int(part)
+  }
+}
+
+fn subject_at(position: Int) -> Subject {
+  require 0 <= position < subject_count
+  claim result.position() == position
+
+  :part(Part.all[position])
+}
+
+pub fn Topic.place(self) -> Place { @decade * subject_count + @subject.position() }
+
+pub fn topic_at(place: Place) -> Topic {
+  claim result.place() == place
+
+  Topic { decade: place / subject_count, subject: subject_at(place % subject_count) }
+}
+
+test "each topic has its own place" (topic: Topic) { expect topic_at(topic.place()) == topic }

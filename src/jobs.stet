@@ -1,0 +1,14 @@
+// What the player can do with the toolbox.
+import ./facts { Topic }
+import ./house { Decade, Part }
+
+pub type Work = repair(Part)
+
+pub data Job { decade: Decade, work: Work }
+
+// Whether the job has a direct say in this topic. Its other effects all follow from those.
+pub fn Job.touches(self, topic: Topic) -> Bool {
+  match @work {
+    :repair(part) => topic == Topic { decade: @decade, subject: :part(part) }
+  }
+}
