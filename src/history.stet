@@ -15,18 +15,54 @@ pub type History {
 fn jobs_on(jobs: [Job], topic: Topic) -> List<Job> { jobs.filter(job => job.touches(topic)) }
 
 fn evidence_for(facts: [Fact], topic: Topic) -> List<Evidence> {
+  proved require facts.size == topic_count
+  claim never panics
+
   sources(topic).map(place => Evidence { place, fact: facts[place] })
 }
 
 fn outcome(house: House, jobs: [Job], facts: [Fact], place: Place) -> Fact {
+  proved require facts.size == topic_count
+
   topic = topic_at(place)
   decide(house, topic, jobs_on(jobs, topic), evidence_for(facts, topic))
+}
+
+// Works out the facts again from a place on, and leaves the earlier ones alone.
+fn replay(house: House, jobs: [Job], edit facts: List<Fact>, from: Place) {
+  require facts.size == topic_count
+  proved require every place in 0..from { facts[place] == outcome(house, jobs, facts, place) }
+  claim facts.size == topic_count
+  claim every place in 0..from { facts[place] == (old facts)[place] }
+  claim every place in 0..topic_count { facts[place] == outcome(house, jobs, facts, place) }
+
+  for next in from..topic_count {
+    invariant facts.size == topic_count
+    invariant every place in 0..from { facts[place] == (old facts)[place] }
+    invariant every place in 0..next { facts[place] == outcome(house, jobs, facts, place) }
+
+    spec before = facts
+    facts[next] = outcome(house, jobs, facts, next)
+    prove every place in 0..next + 1 {
+      outcome(house, jobs, facts, place) == outcome(house, jobs, before, place)
+    } by {
+      same_sources(house, jobs, facts, before, place)
+    }
+  }
+}
+
+proof fn same_sources(house: House, jobs: [Job], a: [Fact], b: [Fact], place: Place) {
+  require a.size == topic_count, b.size == topic_count
+  require every source in sources(topic_at(place)) { a[source] == b[source] }
+  claim outcome(house, jobs, a, place) == outcome(house, jobs, b, place)
+
+  prove evidence_for(a, topic_at(place)) == evidence_for(b, topic_at(place))
 }
 
 // History as it went without the player.
 pub fn History.new(take house: House) -> History {
   var facts = List.filled(topic_count, Fact.nothing)
-  for place in 0..topic_count { facts[place] = outcome(house, [], facts, place) }
+  replay(house, [], edit facts, 0)
   History { house, jobs: [], facts }
 }
 
