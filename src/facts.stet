@@ -31,6 +31,8 @@ fn subject_at(position: Int) -> Subject {
 
 pub fn Topic.place(self) -> Place { @decade * subject_count + @subject.position() }
 
+pub fn first_place(decade: Decade) -> Place { decade * subject_count }
+
 pub fn topic_at(place: Place) -> Topic {
   claim result.place() == place
 

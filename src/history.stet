@@ -1,5 +1,5 @@
 // The six decades as they now stand, and what a job rewrites in them.
-import ./facts { Fact, Place, Subject, Topic, topic_at, topic_count }
+import ./facts { Fact, Place, Subject, Topic, first_place, topic_at, topic_count }
 import ./house { Decade, House }
 import ./jobs { Job }
 import ./rules { Evidence, decide, sources }
@@ -68,4 +68,46 @@ pub fn History.new(take house: House) -> History {
 
 pub fn History.fact(self, decade: Decade, subject: Subject) -> Fact {
   @facts[Topic { decade, subject }.place()]
+}
+
+// Does a job, and replays history from its decade on.
+pub fn History.apply(edit self, job: Job) {
+  claim @house == old @house and @jobs == old @jobs + [job]
+
+  // Earlier decades never change.
+  claim every place in 0..topic_count {
+    if topic_at(place).decade < job.decade { @facts[place] == (old @facts)[place] }
+  }
+
+  // A fact only changes if the job touches it, or one of its sources has changed.
+  claim every place in 0..topic_count {
+    if @facts[place] != (old @facts)[place] {
+      job.touches(topic_at(place))
+        or any source in sources(topic_at(place)) { @facts[source] != (old @facts)[source] }
+    }
+  }
+
+  spec jobs_before = @jobs
+  spec facts_before = @facts
+  @jobs.push(job)
+  prove every place in 0..topic_count {
+    if not job.touches(topic_at(place)) {
+      outcome(@house, @jobs, @facts, place) == outcome(@house, jobs_before, @facts, place)
+    }
+  } by {
+    prove if not job.touches(topic_at(place)) {
+      jobs_on(@jobs, topic_at(place)) == jobs_on(jobs_before, topic_at(place))
+    }
+  }
+
+  replay(@house, @jobs, edit @facts, first_place(job.decade))
+  prove every place in 0..topic_count {
+    if every source in sources(topic_at(place)) { @facts[source] == facts_before[source] } {
+      outcome(@house, @jobs, @facts, place) == outcome(@house, @jobs, facts_before, place)
+    }
+  } by {
+    if every source in sources(topic_at(place)) { @facts[source] == facts_before[source] } {
+      same_sources(@house, @jobs, @facts, facts_before, place)
+    }
+  }
 }
