@@ -70,8 +70,13 @@ pub fn History.fact(self, decade: Decade, subject: Subject) -> Fact {
   @facts[Topic { decade, subject }.place()]
 }
 
-// Does a job, and replays history from its decade on.
-pub fn History.apply(edit self, job: Job) {
+// The job itself, or another fact that it rewrote.
+pub type Cause = job | rewrite(Place)
+
+pub data Rewrite { place: Place, before: Fact, after: Fact, cause: Cause }
+
+// Does a job, replays history from its decade on, and returns what changed, earliest first.
+pub fn History.apply(edit self, job: Job) -> List<Rewrite> {
   claim @house == old @house and @jobs == old @jobs + [job]
 
   // Earlier decades never change.
@@ -87,8 +92,20 @@ pub fn History.apply(edit self, job: Job) {
     }
   }
 
+  claim lists_every_change(result, old @facts, @facts)
+
+  // A cause is the job, where it has a direct say, or else an earlier fact that this one depends on
+  // and that changed too. So following causes always leads back to the job.
+  claim every rewrite in result {
+    match rewrite.cause {
+      :job => job.touches(topic_at(rewrite.place))
+      :rewrite(source) =>
+        source < rewrite.place and is_changed_source(source, rewrite.place, old @facts, @facts)
+    }
+  }
+
   spec jobs_before = @jobs
-  spec facts_before = @facts
+  facts_before = copy @facts
   @jobs.push(job)
   prove every place in 0..topic_count {
     if not job.touches(topic_at(place)) {
@@ -110,4 +127,93 @@ pub fn History.apply(edit self, job: Job) {
       same_sources(@house, @jobs, @facts, facts_before, place)
     }
   }
+
+  rewrites(@house, @jobs, facts_before, @facts)
+}
+
+spec fn lists_every_change(rewrites: [Rewrite], before: [Fact], after: [Fact]) -> Bool {
+  before.size == topic_count
+    and after.size == topic_count
+    and (every rewrite in rewrites {
+      rewrite.before == before[rewrite.place]
+        and rewrite.after == after[rewrite.place]
+        and rewrite.before != rewrite.after
+    })
+    and every place in 0..topic_count {
+      before[place] == after[place] or any rewrite in rewrites { rewrite.place == place }
+    }
+}
+
+spec fn is_changed_source(source: Place, place: Place, before: [Fact], after: [Fact]) -> Bool {
+  sources(topic_at(place)).has(source) and before.get(source) != after.get(source)
+}
+
+spec fn is_cause(
+  cause: Cause,
+  house: House,
+  jobs: [Job],
+  before: [Fact],
+  after: [Fact],
+  place: Place,
+) -> Bool {
+  before.size == topic_count and after.size == topic_count and match cause {
+    :job => outcome(house, jobs, before, place) == after[place]
+      or every source in sources(topic_at(place)) { before[source] == after[source] }
+    :rewrite(source) => is_changed_source(source, place, before, after)
+  }
+}
+
+fn rewrites(house: House, jobs: [Job], before: [Fact], after: [Fact]) -> List<Rewrite> {
+  proved require before.size == topic_count and after.size == topic_count
+  claim lists_every_change(result, before, after)
+  claim every rewrite in result {
+    is_cause(rewrite.cause, house, jobs, before, after, rewrite.place)
+  }
+
+  var found = List<Rewrite>()
+  for place in 0..topic_count {
+    invariant every rewrite in found {
+      rewrite.before == before[rewrite.place]
+        and rewrite.after == after[rewrite.place]
+        and rewrite.before != rewrite.after
+    }
+
+    invariant every rewrite in found {
+      is_cause(rewrite.cause, house, jobs, before, after, rewrite.place)
+    }
+
+    invariant every done in 0..place {
+      before[done] == after[done] or any rewrite in found { rewrite.place == done }
+    }
+
+    if before[place] == after[place] { continue }
+    cause = find_cause(house, jobs, before, after, place)
+    found.push(Rewrite { place, before: before[place], after: after[place], cause })
+  }
+
+  found
+}
+
+// Several sources may have changed, and not all of them matter. So this brings them up to date one
+// at a time, and blames the one that tips the rule over to its new answer.
+fn find_cause(house: House, jobs: [Job], before: [Fact], after: [Fact], place: Place) -> Cause {
+  proved require before.size == topic_count and after.size == topic_count
+  claim is_cause(result, house, jobs, before, after, place)
+
+  var facts = copy before, cause = Cause.job
+  places = sources(topic_at(place))
+  for index, source in places {
+    invariant facts.size == topic_count
+    invariant match cause {
+      :job => facts == before and every done in places[..index] { before[done] == after[done] }
+      :rewrite(latest) => is_changed_source(latest, place, before, after)
+    }
+
+    if before[source] == after[source] { continue }
+    if outcome(house, jobs, facts, place) == after[place] { break }
+    facts[source] = after[source]
+    cause = :rewrite(source)
+  }
+
+  cause
 }

@@ -18,13 +18,13 @@ test "a leak stays, and brings the ceiling down a decade later" {
 
 test "a patched roof saves a future ceiling" {
   var history = History(House { mishaps: [Mishap { decade: 2, part: :roof }] })
-  history.apply(Job { decade: 2, work: :repair(:roof) })
+  _ = history.apply(Job { decade: 2, work: :repair(:roof) })
   expect broken_decades(history, :roof) == [] and broken_decades(history, :ceiling) == []
 }
 
 test "a late patch leaves the past as it was, and is too late for the ceiling" {
   var history = History(House { mishaps: [Mishap { decade: 1, part: :roof }] })
-  history.apply(Job { decade: 3, work: :repair(:roof) })
+  _ = history.apply(Job { decade: 3, work: :repair(:roof) })
   expect broken_decades(history, :roof) == [1, 2]
   expect broken_decades(history, :ceiling) == [2, 3, 4, 5]
 }
@@ -32,8 +32,38 @@ test "a late patch leaves the past as it was, and is too late for the ceiling" {
 test "a later gale still comes, and a ceiling that's mended under a leak falls again" {
   gales = [Mishap { decade: 0, part: :roof }, Mishap { decade: 2, part: :roof }]
   var history = History(House { mishaps: gales })
-  history.apply(Job { decade: 0, work: :repair(:roof) })
-  history.apply(Job { decade: 3, work: :repair(:ceiling) })
+  _ = history.apply(Job { decade: 0, work: :repair(:roof) })
+  _ = history.apply(Job { decade: 3, work: :repair(:ceiling) })
   expect broken_decades(history, :roof) == [2, 3, 4, 5]
   expect broken_decades(history, :ceiling) == [4, 5]
+}
+
+fn cause_of(changes: [Rewrite], decade: Decade, subject: Subject) -> Cause? {
+  place = Topic { decade, subject }.place()
+  changes.first_where(rewrite => rewrite.place == place)?.cause
+}
+
+fn because(decade: Decade, subject: Subject) -> Cause {
+  :rewrite(Topic { decade, subject }.place())
+}
+
+test "a saved ceiling names the roof, which names the job" {
+  var history = History(House { mishaps: [Mishap { decade: 3, part: :roof }] })
+  changes = history.apply(Job { decade: 3, work: :repair(:roof) })
+  expect changes.size == 5
+  expect cause_of(changes, 3, :part(:roof)) == :job
+  expect cause_of(changes, 4, :part(:roof)) == because(3, :part(:roof))
+  expect cause_of(changes, 4, :part(:ceiling)) == because(3, :part(:roof))
+}
+
+test "the cause is the change that tipped the balance" {
+  var history = History(House { mishaps: [Mishap { decade: 0, part: :roof }] })
+  _ = history.apply(Job { decade: 2, work: :repair(:roof) })
+  changes = history.apply(Job { decade: 0, work: :repair(:roof) })
+
+  // In the 1950s the ceiling only needed the 1940s' to hold, as the roof was sound by then.
+  expect cause_of(changes, 3, :part(:ceiling)) == because(2, :part(:ceiling))
+
+  // In the 1940s the earlier ceiling wasn't enough, until the roof above it was sound too.
+  expect cause_of(changes, 2, :part(:ceiling)) == because(1, :part(:roof))
 }
