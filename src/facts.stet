@@ -1,16 +1,20 @@
 // History is a fixed list of topics, such as the roof in the 1930s, with one fact about each.
-import ./house { Decade, Part, decade_count }
+import ./house { Decade, Part, Plant, decade_count }
 
-pub type Subject = part(Part)
+pub type Subject =
+  | planting(Plant)  // whether it's put in during this decade
+  | plant(Plant)     // whether it's at its best
+  | part(Part)
 
 pub data Topic { decade: Decade, subject: Subject }
 
 pub type Fact =
   | nothing  // Also the fact about any time before the first decade.
+  | growing
   | sound
   | broken
 
-const subject_count = 6
+const subject_count = 12
 pub const topic_count = decade_count * subject_count
 
 // A topic's place in history. Facts are worked out in this order.
@@ -18,7 +22,9 @@ pub type Place = Int where 0 <= it < topic_count
 
 fn Subject.position(self) -> Int {
   match self {
-    :part(part) => Int(part)
+    :planting(plant) => Int(plant)
+    :plant(plant) => 3 + Int(plant)
+    :part(part) => 6 + Int(part)
   }
 }
 
@@ -26,7 +32,11 @@ fn subject_at(position: Int) -> Subject {
   require 0 <= position < subject_count
   claim result.position() == position
 
-  :part(Part.all[position])
+  match position {
+    0..=2 => :planting(Plant.all[position])
+    3..=5 => :plant(Plant.all[position - 3])
+    else => :part(Part.all[position - 6])
+  }
 }
 
 pub fn Topic.place(self) -> Place { @decade * subject_count + @subject.position() }

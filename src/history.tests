@@ -1,12 +1,16 @@
-import ./house { Mishap, Part, decade_count }
+import ./house { Mishap, Part, Plant, decade_count }
 
-fn broken_decades(history: History, part: Part) -> List<Int> {
+fn decades_when(history: History, subject: Subject, fact: Fact) -> List<Int> {
   var decades = List<Int>()
   for decade in 0..decade_count {
-    if history.fact(decade, :part(part)) is :broken { decades.push(decade) }
+    if history.fact(decade, subject) == fact { decades.push(decade) }
   }
 
   decades
+}
+
+fn broken_decades(history: History, part: Part) -> List<Int> {
+  decades_when(history, :part(part), :broken)
 }
 
 test "a leak stays, and brings the ceiling down a decade later" {
@@ -66,4 +70,22 @@ test "the cause is the change that tipped the balance" {
 
   // In the 1940s the earlier ceiling wasn't enough, until the roof above it was sound too.
   expect cause_of(changes, 2, :part(:ceiling)) == because(1, :part(:roof))
+}
+
+test "roses bloom at once, and trees take a decade" {
+  var history = History(House {})
+  for plant in Plant.all { _ = history.apply(Job { decade: 1, work: :plant(plant) }) }
+  expect decades_when(history, :plant(:roses), :growing) == [1, 2]
+  expect decades_when(history, :plant(:apple), :growing) == [2, 3]
+  expect decades_when(history, :plant(:poplar), :growing) == [2, 3, 4]
+}
+
+test "a poplar shelters the roof while it stands, and cracks the drains" {
+  gales = [Mishap { decade: 1, part: :roof }, Mishap { decade: 4, part: :roof }]
+  var history = History(House { mishaps: gales })
+  changes = history.apply(Job { decade: 0, work: :plant(:poplar) })
+  expect broken_decades(history, :roof) == [4, 5]
+  expect broken_decades(history, :drains) == [2, 3, 4, 5]
+  expect cause_of(changes, 1, :part(:roof)) == because(1, :plant(:poplar))
+  expect cause_of(changes, 2, :part(:drains)) == because(0, :planting(:poplar))
 }

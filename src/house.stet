@@ -24,6 +24,16 @@ pub table Room | fixture: Part | fabric: Part {
 // The room whose fabric this part is, or none if it's a fixture.
 pub fn Part.fabric_of(self) -> Room? { Room.all.first_where(room => room.fabric == self) }
 
+// A plant is at its best from `first_age` to `last_age`, counted in decades after it's planted.
+pub table Plant | title: Str      | first_age: Size | last_age: Size | price: Size {
+  roses         | "roses"         | 0               | 1              | 2
+  apple         | "an apple tree" | 1               | 2              | 2
+  poplar        | "a poplar"      | 1               | 3              | 2
+}
+
+// A poplar keeps gales off the roof, but at this age its roots crack the drains.
+pub const root_age = 2
+
 // A gale, a breakdown or a frost, which breaks a part unless something protects it.
 pub data Mishap { decade: Decade, part: Part }
 

@@ -1,8 +1,8 @@
 // What the player can do with the toolbox.
 import ./facts { Topic }
-import ./house { Decade, Part }
+import ./house { Decade, Part, Plant }
 
-pub type Work = repair(Part)
+pub type Work = repair(Part) | plant(Plant)
 
 pub data Job { decade: Decade, work: Work }
 
@@ -10,5 +10,6 @@ pub data Job { decade: Decade, work: Work }
 pub fn Job.touches(self, topic: Topic) -> Bool {
   match @work {
     :repair(part) => topic == Topic { decade: @decade, subject: :part(part) }
+    :plant(plant) => topic == Topic { decade: @decade, subject: :planting(plant) }
   }
 }
