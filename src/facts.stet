@@ -1,10 +1,13 @@
 // History is a fixed list of topics, such as the roof in the 1930s, with one fact about each.
-import ./house { Decade, Part, Plant, decade_count }
+import ./house { Decade, Lodger, Part, Plant, Room, decade_count }
+import ./people { Want }
 
 pub type Subject =
   | planting(Plant)  // whether it's put in during this decade
   | plant(Plant)     // whether it's at its best
   | part(Part)
+  | lodger(Room)
+  | mood(Room)
 
 pub data Topic { decade: Decade, subject: Subject }
 
@@ -13,8 +16,11 @@ pub type Fact =
   | growing
   | sound
   | broken
+  | home_of(Lodger)
+  | happy
+  | unhappy(Want)
 
-const subject_count = 12
+const subject_count = 18
 pub const topic_count = decade_count * subject_count
 
 // A topic's place in history. Facts are worked out in this order.
@@ -25,6 +31,8 @@ fn Subject.position(self) -> Int {
     :planting(plant) => Int(plant)
     :plant(plant) => 3 + Int(plant)
     :part(part) => 6 + Int(part)
+    :lodger(room) => 12 + Int(room)
+    :mood(room) => 15 + Int(room)
   }
 }
 
@@ -35,7 +43,9 @@ fn subject_at(position: Int) -> Subject {
   match position {
     0..=2 => :planting(Plant.all[position])
     3..=5 => :plant(Plant.all[position - 3])
-    else => :part(Part.all[position - 6])
+    6..=11 => :part(Part.all[position - 6])
+    12..=14 => :lodger(Room.all[position - 12])
+    else => :mood(Room.all[position - 15])
   }
 }
 

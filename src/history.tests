@@ -1,17 +1,5 @@
-import ./house { Mishap, Part, Plant, decade_count }
-
-fn decades_when(history: History, subject: Subject, fact: Fact) -> List<Int> {
-  var decades = List<Int>()
-  for decade in 0..decade_count {
-    if history.fact(decade, subject) == fact { decades.push(decade) }
-  }
-
-  decades
-}
-
-fn broken_decades(history: History, part: Part) -> List<Int> {
-  decades_when(history, :part(part), :broken)
-}
+import ./fixtures { because, broken_decades, cause_of, decades_when }
+import ./house { Mishap, Plant, Part }
 
 test "a leak stays, and brings the ceiling down a decade later" {
   history = History(House { mishaps: [Mishap { decade: 2, part: :roof }] })
@@ -40,15 +28,6 @@ test "a later gale still comes, and a ceiling that's mended under a leak falls a
   _ = history.apply(Job { decade: 3, work: :repair(:ceiling) })
   expect broken_decades(history, :roof) == [2, 3, 4, 5]
   expect broken_decades(history, :ceiling) == [4, 5]
-}
-
-fn cause_of(changes: [Rewrite], decade: Decade, subject: Subject) -> Cause? {
-  place = Topic { decade, subject }.place()
-  changes.first_where(rewrite => rewrite.place == place)?.cause
-}
-
-fn because(decade: Decade, subject: Subject) -> Cause {
-  :rewrite(Topic { decade, subject }.place())
 }
 
 test "a saved ceiling names the roof, which names the job" {

@@ -1,4 +1,5 @@
 // The house, and all that's settled about it before the player does anything.
+import ./people { Family, Trade, Want }
 
 pub const decade_count = 6
 
@@ -14,11 +15,19 @@ pub table Part | title: Str          | damage: Str | price: Size {
   floor        | "the cellar floor"  | "rotten"    | 5
 }
 
-// From the top of the house down. A decade with its fixture broken ruins a room's fabric.
-pub table Room | fixture: Part | fabric: Part {
-  attic        | :roof         | :ceiling
-  parlour      | :boiler       | :walls
-  cellar       | :drains       | :floor
+// From the top of the house down. Whoever has a room needs its fixture to work, and a decade with
+// that broken ruins the room's fabric.
+pub table Room | fixture: Part | need: Want | fabric: Part {
+  attic        | :roof         | :dry_bed   | :ceiling
+  parlour      | :boiler       | :warmth    | :walls
+  cellar       | :drains       | :plumbing  | :floor
+}
+
+pub fn Room.neighbours(self) -> List<Room> {
+  match self {
+    :attic | :cellar => [:parlour]
+    :parlour => [:attic, :cellar]
+  }
 }
 
 // The room whose fabric this part is, or none if it's a fixture.
@@ -34,8 +43,22 @@ pub table Plant | title: Str      | first_age: Size | last_age: Size | price: Si
 // A poplar keeps gales off the roof, but at this age its roots crack the drains.
 pub const root_age = 2
 
+pub type Arrival =
+  | booked     // is in the old rent book, and comes without being asked
+  | applicant  // only comes if the player offers a lease
+
+// Someone who's in town from one decade until another, and has their heart set on one room.
+pub data Lodger {
+  family: Family,
+  trade: Trade,
+  room: Room,
+  from: Decade,
+  until: Decade,
+  arrival: Arrival,
+}
+
 // A gale, a breakdown or a frost, which breaks a part unless something protects it.
 pub data Mishap { decade: Decade, part: Part }
 
 // Luck is drawn once and kept here, so that replaying history never rolls a die again.
-pub data House { mishaps: List<Mishap> = [] }
+pub data House { mishaps: List<Mishap> = [], lodgers: List<Lodger> = [] }

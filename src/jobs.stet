@@ -1,8 +1,8 @@
 // What the player can do with the toolbox.
 import ./facts { Topic }
-import ./house { Decade, Part, Plant }
+import ./house { Decade, Lodger, Part, Plant }
 
-pub type Work = repair(Part) | plant(Plant)
+pub type Work = repair(Part) | plant(Plant) | lease(Lodger) | evict(Lodger)
 
 pub data Job { decade: Decade, work: Work }
 
@@ -11,5 +11,7 @@ pub fn Job.touches(self, topic: Topic) -> Bool {
   match @work {
     :repair(part) => topic == Topic { decade: @decade, subject: :part(part) }
     :plant(plant) => topic == Topic { decade: @decade, subject: :planting(plant) }
+    :lease(lodger) => topic == Topic { decade: @decade, subject: :lodger(lodger.room) }
+    :evict(lodger) => topic.decade >= @decade and topic.subject == :lodger(lodger.room)
   }
 }

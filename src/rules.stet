@@ -3,8 +3,9 @@
 // A rule is never shown the whole of history. It gets the facts that `sources` lists and the jobs
 // that touch its topic, so nothing else can sway it.
 import ./facts { Fact, Place, Subject, Topic }
-import ./house { House, Mishap, Part, Plant, root_age }
+import ./house { House, Lodger, Mishap, Part, Plant, Room, root_age }
 import ./jobs { Job, Work }
+import ./people { Want }
 
 // A subject, some number of decades before the topic that's being decided.
 data Source { subject: Subject, ago: Size = 0 }
@@ -14,6 +15,8 @@ fn sources_of(subject: Subject) -> List<Source> {
     :planting(_) => []
     :plant(plant) => plant_sources(plant)
     :part(part) => part_sources(part)
+    :lodger(room) => lodger_sources(room)
+    :mood(room) => mood_sources(room)
   }
 }
 
@@ -44,6 +47,10 @@ fn Question.fact(self, subject: Subject, ago: Size = 0) -> Fact {
   found.fact
 }
 
+fn Question.lodger(self, room: Room, ago: Size = 0) -> Lodger? {
+  if @fact(:lodger(room), ago) is :home_of(lodger) { lodger } else { none }
+}
+
 fn Question.has_job(self, work: Work) -> Bool { @jobs.any(job => job.work == work) }
 
 pub fn decide(house: House, topic: Topic, jobs: [Job], evidence: [Evidence]) -> Fact {
@@ -52,6 +59,12 @@ pub fn decide(house: House, topic: Topic, jobs: [Job], evidence: [Evidence]) -> 
     :planting(plant) => if question.has_job(:plant(plant)) { :growing } else { :nothing }
     :plant(plant) => if question.is_thriving(plant) { :growing } else { :nothing }
     :part(part) => if question.is_broken(part) { :broken } else { :sound }
+    :lodger(room) => if question.occupant(room) is some(lodger) {
+      :home_of(lodger)
+    } else {
+      :nothing
+    }
+    :mood(room) => question.mood(room)
   }
 }
 
@@ -90,4 +103,71 @@ fn Question.is_broken(self, part: Part) -> Bool {
   if part is :roof and @fact(:plant(:poplar)) is :growing { return false }
   if part is :drains and @fact(:planting(:poplar), ago: root_age) is :growing { return true }
   @house.mishaps.has(Mishap { decade: @topic.decade, part })
+}
+
+fn lodger_sources(room: Room) -> List<Source> {
+  [
+    Source { subject: :part(room.fabric) },
+    Source { subject: :lodger(room), ago: 1 },
+    Source { subject: :mood(room), ago: 1 },
+  ]
+}
+
+// The player's lease comes first, then whoever is there already, and then a newcomer.
+fn Question.occupant(self, room: Room) -> Lodger? {
+  if @fact(:part(room.fabric)) is :broken { return none }
+
+  for job in @jobs {
+    if job.work is :lease(lodger) and @is_welcome(lodger) { return lodger }
+  }
+
+  if @happy_lodger(room, ago: 1) is some(lodger) and @is_welcome(lodger) { return lodger }
+
+  @house.lodgers.first_where(
+    lodger => lodger.room == room and @turns_up(lodger) and @is_welcome(lodger)
+  )
+}
+
+fn Question.is_welcome(self, lodger: Lodger) -> Bool {
+  lodger.from <= @topic.decade <= lodger.until and not @has_job(:evict(lodger))
+}
+
+fn Question.happy_lodger(self, room: Room, ago: Size) -> Lodger? {
+  if @fact(:mood(room), ago) is :happy { @lodger(room, ago) } else { none }
+}
+
+fn Question.turns_up(self, lodger: Lodger) -> Bool {
+  lodger.from == @topic.decade and match lodger.arrival {
+    :booked => true
+    :applicant => false
+  }
+}
+
+fn mood_sources(room: Room) -> List<Source> {
+  var subjects: List<Subject> = [:lodger(room), :part(:roof), :part(:boiler), :part(:drains)]
+  for plant in Plant.all { subjects.push(:plant(plant)) }
+  for neighbour in room.neighbours() { subjects.push(:lodger(neighbour)) }
+  subjects.map(subject => Source { subject })
+}
+
+fn Question.mood(self, room: Room) -> Fact {
+  lodger = @lodger(room) else return :nothing
+  for want in [room.need, lodger.trade.want] {
+    if not @is_met(want, room) { return :unhappy(want) }
+  }
+
+  :happy
+}
+
+fn Question.is_met(self, want: Want, room: Room) -> Bool {
+  match want {
+    :dry_bed => room is not :attic or @fact(:part(:roof)) is :sound
+    :warmth => @fact(:part(:boiler)) is :sound
+    :plumbing => @fact(:part(:drains)) is :sound
+    :quiet => not room.neighbours().any(next => @lodger(next)?.trade.habit == :noisy)
+    :roses => @fact(:plant(:roses)) is :growing
+    :apples => @fact(:plant(:apple)) is :growing
+    :birds => @fact(:plant(:poplar)) is :growing
+    :light => @fact(:plant(:poplar)) is not :growing
+  }
 }
