@@ -13,6 +13,8 @@ pub const ada = Lodger {
   arrival: :booked,
 }
 
+pub const tess = Lodger { ..ada, trade: :clerk, from: 4, until: 5, arrival: :granddaughter }
+
 pub const cecil = Lodger {
   family: :bell,
   trade: :trombonist,

@@ -44,8 +44,9 @@ pub table Plant | title: Str      | first_age: Size | last_age: Size | price: Si
 pub const root_age = 2
 
 pub type Arrival =
-  | booked     // is in the old rent book, and comes without being asked
-  | applicant  // only comes if the player offers a lease
+  | booked         // is in the old rent book, and comes without being asked
+  | applicant      // only comes if the player offers a lease
+  | granddaughter  // only comes if her grandparent was happy here to the end
 
 // Someone who's in town from one decade until another, and has their heart set on one room.
 pub data Lodger {
@@ -55,6 +56,17 @@ pub data Lodger {
   from: Decade,
   until: Decade,
   arrival: Arrival,
+}
+
+// The decades from a lodger's last one to their granddaughter's first.
+pub const generation = 3
+
+pub fn Lodger.is_granddaughter_of(self, elder: Lodger) -> Bool {
+  @arrival is :granddaughter
+    and elder.arrival is not :granddaughter
+    and @family == elder.family
+    and @room == elder.room
+    and @from == elder.until + generation
 }
 
 // A gale, a breakdown or a frost, which breaks a part unless something protects it.

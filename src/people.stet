@@ -40,21 +40,27 @@ pub table Want | wish: Str     | complaint: Str {
 
 pub type Habit =
   | harmless
-  | noisy  // spoils the quiet of the rooms above and below
+  | noisy      // spoils the quiet of the rooms above and below
+  | handy      // leaves the boiler so well serviced that it can't break down in the next decade
+  | gardening  // keeps roses blooming into the next decade
 
-pub table Trade | title: Str     | want: Want | habit: Habit {
-  clerk         | "clerk"        | :dry_bed   | :harmless
-  sailor        | "old sailor"   | :warmth    | :harmless
-  trombonist    | "trombonist"   | :warmth    | :noisy
-  nurse         | "night nurse"  | :quiet     | :harmless
-  novelist      | "novelist"     | :quiet     | :harmless
-  dancer        | "tap dancer"   | :plumbing  | :noisy
-  doctor        | "doctor"       | :plumbing  | :harmless
-  beekeeper     | "beekeeper"    | :roses     | :harmless
-  singer        | "opera singer" | :roses     | :noisy
-  baker         | "pie maker"    | :apples    | :harmless
-  birdwatcher   | "birdwatcher"  | :birds     | :harmless
-  painter       | "painter"      | :light     | :harmless
+pub table Trade | title: Str      | want: Want | habit: Habit {
+  clerk         | "clerk"         | :dry_bed   | :harmless
+  sailor        | "old sailor"    | :warmth    | :harmless
+  trombonist    | "trombonist"    | :warmth    | :noisy
+  nurse         | "night nurse"   | :quiet     | :harmless
+  novelist      | "novelist"      | :quiet     | :harmless
+  dancer        | "tap dancer"    | :plumbing  | :noisy
+  doctor        | "doctor"        | :plumbing  | :harmless
+  beekeeper     | "beekeeper"     | :roses     | :harmless
+  singer        | "opera singer"  | :roses     | :noisy
+  baker         | "pie maker"     | :apples    | :harmless
+  birdwatcher   | "birdwatcher"   | :birds     | :harmless
+  plumber       | "plumber"       | :apples    | :handy
+  stoker        | "stoker"        | :quiet     | :handy
+  florist       | "florist"       | :roses     | :gardening
+  vicar         | "retired vicar" | :warmth    | :gardening
+  painter       | "painter"       | :light     | :harmless
 }
 
 test "no two people share a first name" {

@@ -3,9 +3,9 @@
 // A rule is never shown the whole of history. It gets the facts that `sources` lists and the jobs
 // that touch its topic, so nothing else can sway it.
 import ./facts { Fact, Place, Subject, Topic }
-import ./house { House, Lodger, Mishap, Part, Plant, Room, root_age }
+import ./house { House, Lodger, Mishap, Part, Plant, Room, generation, root_age }
 import ./jobs { Job, Work }
-import ./people { Want }
+import ./people { Habit, Want }
 
 // A subject, some number of decades before the topic that's being decided.
 data Source { subject: Subject, ago: Size = 0 }
@@ -51,6 +51,14 @@ fn Question.lodger(self, room: Room, ago: Size = 0) -> Lodger? {
   if @fact(:lodger(room), ago) is :home_of(lodger) { lodger } else { none }
 }
 
+fn every_lodger(ago: Size) -> List<Source> {
+  Room.all.map(room => Source { subject: :lodger(room), ago })
+}
+
+fn Question.had_lodger_who_was(self, habit: Habit) -> Bool {
+  Room.all.any(room => @lodger(room, ago: 1)?.trade.habit == habit)
+}
+
 fn Question.has_job(self, work: Work) -> Bool { @jobs.any(job => job.work == work) }
 
 pub fn decide(house: House, topic: Topic, jobs: [Job], evidence: [Evidence]) -> Fact {
@@ -74,6 +82,11 @@ fn plant_sources(plant: Plant) -> List<Source> {
     found.push(Source { subject: :planting(plant), ago })
   }
 
+  if plant is :roses {
+    found.push(Source { subject: :plant(:roses), ago: 1 })
+    found.extend(every_lodger(ago: 1))
+  }
+
   found
 }
 
@@ -82,13 +95,14 @@ fn Question.is_thriving(self, plant: Plant) -> Bool {
     if @fact(:planting(plant), ago) is :growing { return true }
   }
 
-  false
+  plant is :roses and @fact(:plant(:roses), ago: 1) is :growing and @had_lodger_who_was(:gardening)
 }
 
 fn part_sources(part: Part) -> List<Source> {
   var found: List<Source> = [Source { subject: :part(part), ago: 1 }]
   if part.fabric_of() is some(room) { found.push(Source { subject: :part(room.fixture), ago: 1 }) }
   if part is :roof { found.push(Source { subject: :plant(:poplar) }) }
+  if part is :boiler { found.extend(every_lodger(ago: 1)) }
   if part is :drains {
     found.push(Source { subject: :planting(:poplar), ago: root_age })
   }
@@ -101,6 +115,7 @@ fn Question.is_broken(self, part: Part) -> Bool {
   if @fact(:part(part), ago: 1) is :broken { return true }
   if part.fabric_of() is some(room) { return @fact(:part(room.fixture), ago: 1) is :broken }
   if part is :roof and @fact(:plant(:poplar)) is :growing { return false }
+  if part is :boiler and @had_lodger_who_was(:handy) { return false }
   if part is :drains and @fact(:planting(:poplar), ago: root_age) is :growing { return true }
   @house.mishaps.has(Mishap { decade: @topic.decade, part })
 }
@@ -110,6 +125,8 @@ fn lodger_sources(room: Room) -> List<Source> {
     Source { subject: :part(room.fabric) },
     Source { subject: :lodger(room), ago: 1 },
     Source { subject: :mood(room), ago: 1 },
+    Source { subject: :lodger(room), ago: generation },
+    Source { subject: :mood(room), ago: generation },
   ]
 }
 
@@ -118,7 +135,9 @@ fn Question.occupant(self, room: Room) -> Lodger? {
   if @fact(:part(room.fabric)) is :broken { return none }
 
   for job in @jobs {
-    if job.work is :lease(lodger) and @is_welcome(lodger) { return lodger }
+    if job.work is :lease(lodger) and lodger.arrival is not :granddaughter and @is_welcome(lodger) {
+      return lodger
+    }
   }
 
   if @happy_lodger(room, ago: 1) is some(lodger) and @is_welcome(lodger) { return lodger }
@@ -140,6 +159,8 @@ fn Question.turns_up(self, lodger: Lodger) -> Bool {
   lodger.from == @topic.decade and match lodger.arrival {
     :booked => true
     :applicant => false
+    :granddaughter => @happy_lodger(lodger.room, ago: generation) is some(elder)
+      and lodger.is_granddaughter_of(elder)
   }
 }
 

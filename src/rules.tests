@@ -1,4 +1,6 @@
-import ./fixtures { ada, because, cause_of, cecil, edith, stay_of }
+import ./fixtures {
+  ada, because, broken_decades, cause_of, cecil, decades_when, edith, stay_of, tess,
+}
 import ./history { History }
 
 test "a happy lodger stays until it's time to leave town" {
@@ -46,4 +48,40 @@ test "an eviction tears up a later lease too" {
   _ = history.apply(Job { decade: 0, work: :lease(cecil) })
   _ = history.apply(Job { decade: 1, work: :evict(cecil) })
   expect stay_of(history, cecil) == [0]
+}
+
+test "an evicted lodger's granddaughter never moves in" {
+  var history = History(House { lodgers: [ada, tess] })
+  expect stay_of(history, tess) == [4, 5]
+
+  changes = history.apply(Job { decade: each(0, 1), work: :evict(ada) })
+  expect stay_of(history, tess) == []
+  expect cause_of(changes, 4, :lodger(:attic)) == because(1, :lodger(:attic))
+
+  _ = history.apply(Job { decade: 1, work: :lease(ada) })
+  _ = history.apply(Job { decade: 4, work: :lease(tess) })
+  expect stay_of(history, tess) == []
+}
+
+test "a granddaughter comes once her grandmother's last decade is made happy" {
+  var history =
+    History(House { lodgers: [ada, tess], mishaps: [Mishap { decade: 1, part: :boiler }] })
+  expect stay_of(history, ada) == [0, 1] and stay_of(history, tess) == []
+
+  changes = history.apply(Job { decade: 1, work: :repair(:boiler) })
+  expect stay_of(history, tess) == [4, 5]
+  expect cause_of(changes, 4, :lodger(:attic)) == because(1, :mood(:attic))
+}
+
+test "a handy lodger heads off the next decade's breakdown, and no later one" {
+  breakdowns = [Mishap { decade: 2, part: :boiler }, Mishap { decade: 3, part: :boiler }]
+  history = History(House { lodgers: [Lodger { ..ada, trade: :stoker }], mishaps: breakdowns })
+  expect broken_decades(history, :boiler) == [3, 4, 5]
+}
+
+test "a gardener keeps roses going, but can't conjure them" {
+  var history = History(House { lodgers: [Lodger { ..ada, trade: :vicar }] })
+  expect decades_when(history, :plant(:roses), :growing) == []
+  _ = history.apply(Job { decade: 0, work: :plant(:roses) })
+  expect decades_when(history, :plant(:roses), :growing) == [0, 1, 2]
 }
