@@ -1,6 +1,6 @@
 // The six decades as they now stand, and what a job rewrites in them.
 import ./facts { Fact, Place, Subject, Topic, first_place, topic_at, topic_count }
-import ./house { Decade, House }
+import ./house { Decade, House, Lodger, Room, generation }
 import ./jobs { Job }
 import ./rules { Evidence, decide, sources }
 
@@ -216,4 +216,29 @@ fn find_cause(house: House, jobs: [Job], before: [Fact], after: [Fact], place: P
   }
 
   cause
+}
+
+// An evicted lodger is out of their room for that decade and every later one, whatever else is
+// done.
+pub proof fn evictions_stick(history: History, lodger: Lodger, from: Decade, decade: Decade) {
+  require history.jobs.has(Job { decade: from, work: :evict(lodger) }) and from <= decade
+  claim history.fact(decade, :lodger(lodger.room)) != :home_of(lodger)
+
+  topic = Topic { decade, subject: :lodger(lodger.room) }
+  prove topic_at(topic.place()) == topic
+  prove jobs_on(history.jobs, topic).has(Job { decade: from, work: :evict(lodger) })
+}
+
+// A granddaughter only ever has a room if her grandparent was still in it in their last decade.
+pub proof fn granddaughters_follow(history: History, heir: Lodger, room: Room, decade: Decade) {
+  require heir.arrival is :granddaughter and history.fact(decade, :lodger(room)) == :home_of(heir)
+  claim heir.from >= generation
+    and history.fact(heir.from - generation, :lodger(room)) is :home_of(elder)
+    and heir.is_granddaughter_of(elder)
+
+  topic = Topic { decade, subject: :lodger(room) }
+  prove topic_at(topic.place()) == topic
+  if decade > 0 and history.fact(decade - 1, :lodger(room)) == :home_of(heir) {
+    granddaughters_follow(history, heir, room, decade - 1)
+  }
 }

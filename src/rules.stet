@@ -2,7 +2,7 @@
 //
 // A rule is never shown the whole of history. It gets the facts that `sources` lists and the jobs
 // that touch its topic, so nothing else can sway it.
-import ./facts { Fact, Place, Subject, Topic }
+import ./facts { Fact, Place, Subject, Topic, first_place }
 import ./house { House, Lodger, Mishap, Part, Plant, Room, generation, root_age }
 import ./jobs { Job, Work }
 import ./people { Habit, Want }
@@ -62,6 +62,20 @@ fn Question.had_lodger_who_was(self, habit: Habit) -> Bool {
 fn Question.has_job(self, work: Work) -> Bool { @jobs.any(job => job.work == work) }
 
 pub fn decide(house: House, topic: Topic, jobs: [Job], evidence: [Evidence]) -> Fact {
+  // Whatever claim an evicted lodger has to a room, they don't get it.
+  claim if result is :home_of(lodger) { not jobs.any(job => job.work == :evict(lodger)) }
+
+  // A granddaughter is only in a room if she's staying on, or her grandparent had it.
+  claim if result is :home_of(lodger) and lodger.arrival is :granddaughter {
+    evidence.any(each => {
+      each.fact is :home_of(earlier)
+        and ((each.place == topic.place() - first_place(1) and earlier == lodger)
+          or (each.place == topic.place() - first_place(generation)
+            and lodger.from == topic.decade
+            and lodger.is_granddaughter_of(earlier)))
+    })
+  }
+
   question = Question { house, topic, jobs, evidence }
   match topic.subject {
     :planting(plant) => if question.has_job(:plant(plant)) { :growing } else { :nothing }
