@@ -16,11 +16,11 @@ pub table Part | title: Str          | damage: Str | price: Size {
 }
 
 // From the top of the house down. Whoever has a room needs its fixture to work, and a decade with
-// that broken ruins the room's fabric.
-pub table Room | fixture: Part | need: Want | fabric: Part {
-  attic        | :roof         | :dry_bed   | :ceiling
-  parlour      | :boiler       | :warmth    | :walls
-  cellar       | :drains       | :plumbing  | :floor
+// that broken ruins the room's fabric. The rent is in pounds, and is for the 1920s.
+pub table Room | fixture: Part | need: Want | fabric: Part | rent: Size {
+  attic        | :roof         | :dry_bed   | :ceiling     | 2
+  parlour      | :boiler       | :warmth    | :walls       | 3
+  cellar       | :drains       | :plumbing  | :floor       | 1
 }
 
 pub fn Room.neighbours(self) -> List<Room> {
