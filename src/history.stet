@@ -70,6 +70,14 @@ pub fn History.fact(self, decade: Decade, subject: Subject) -> Fact {
   @facts[Topic { decade, subject }.place()]
 }
 
+pub fn History.lodger(self, decade: Decade, room: Room) -> Lodger? {
+  if @fact(decade, :lodger(room)) is :home_of(lodger) { lodger } else { none }
+}
+
+pub fn History.is_evicted(self, lodger: Lodger, decade: Decade) -> Bool {
+  @jobs.any(job => job.work == :evict(lodger) and job.decade <= decade)
+}
+
 // The job itself, or another fact that it rewrote.
 pub type Cause = job | rewrite(Place)
 

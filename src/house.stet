@@ -34,10 +34,10 @@ pub fn Room.neighbours(self) -> List<Room> {
 pub fn Part.fabric_of(self) -> Room? { Room.all.first_where(room => room.fabric == self) }
 
 // A plant is at its best from `first_age` to `last_age`, counted in decades after it's planted.
-pub table Plant | title: Str      | first_age: Size | last_age: Size | price: Size {
-  roses         | "roses"         | 0               | 1              | 2
-  apple         | "an apple tree" | 1               | 2              | 2
-  poplar        | "a poplar"      | 1               | 3              | 2
+pub table Plant | title: Str      | first_age: Size | last_age: Size {
+  roses         | "roses"         | 0               | 1
+  apple         | "an apple tree" | 1               | 2
+  poplar        | "a poplar"      | 1               | 3
 }
 
 // A poplar keeps gales off the roof, but at this age its roots crack the drains.

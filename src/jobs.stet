@@ -15,3 +15,15 @@ pub fn Job.touches(self, topic: Topic) -> Bool {
     :evict(lodger) => topic.decade >= @decade and topic.subject == :lodger(lodger.room)
   }
 }
+
+// In pounds. Prices rise by a third of the 1920s' with each decade, so early work is cheap.
+pub fn Job.cost(self) -> Size {
+  price = match @work {
+    :repair(part) => part.price
+    :plant(_) => 2
+    :lease(_) => 1
+    :evict(_) => 3
+  }
+
+  price + price * @decade / 3
+}
