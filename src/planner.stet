@@ -1,0 +1,90 @@
+// Looks for a way to win. It plays by the player's rules, so a plan that it finds really works. It
+// only follows the most promising lines, so it may miss a plan, or a shorter one.
+import ./game { Game, happy_count }
+import ./history { History }
+import ./house { Decade, Plant }
+import ./jobs { Job, Work }
+import ./people { Want }
+import ./rent { Letting, lettings }
+
+const lines_followed = 24
+
+pub type Step = work(Job) | end_turn
+
+// Some steps, and the game that they lead to.
+pub data Plan { steps: List<Step>, game: Game }
+
+pub fn find_plan(game: Game) -> Plan? {
+  claim if result is some(plan) { plan.game.is_won() }
+
+  // Each round adds a job to every plan, so the turn limit ends the search.
+  var plans: List<Plan> = [Plan { steps: [], game }]
+  while not plans.is_empty() {
+    if plans.first_where(plan => plan.game.is_won()) is some(winner) { return winner }
+
+    var longer = List<Plan>()
+    for plan in plans {
+      for job in ideas(plan.game.history) {
+        if extended(plan, job) is some(next) { longer.push(next) }
+      }
+    }
+
+    longer.sort_by(
+      plan => (-happy_count(plan.game.history), plan.game.turns_ended, -plan.game.purse)
+    )
+    longer.truncate(lines_followed)
+    plans = longer
+  }
+
+  none
+}
+
+// Adds the job to the plan, first ending the turn if there's no time or money for it.
+fn extended(take plan: Plan, job: Job) -> Plan? {
+  if plan.game.refusal(job) is some(:no_jobs_left | :too_dear(_, _)) {
+    _ = plan.game.end_turn()
+    plan.steps.push(:end_turn)
+  }
+
+  _ = plan.game.work(job) catch _ { return none }
+  plan.steps.push(:work(job))
+  plan
+}
+
+// Jobs that may help the earliest room that isn't happy. Nothing done later could.
+fn ideas(history: History) -> List<Job> {
+  Letting { decade, room } =
+    lettings.first_where(letting => not letting.is_happy(history)) else return []
+  lodger = history.lodger(decade, room) else {
+    callers =
+      history.house.lodgers.filter(each => each.room == room and each.from <= decade <= each.until)
+    return callers.map(each => Job { decade, work: :lease(each) })
+      + [Job { decade, work: :repair(room.fabric) }]
+  }
+
+  :unhappy(want) = history.fact(decade, :mood(room)) else panic("a lodger is happy or unhappy")
+  cures(history, Letting { decade, room }, want) + [Job { decade, work: :evict(lodger) }]
+}
+
+fn cures(history: History, letting: Letting, want: Want) -> List<Job> {
+  decade = letting.decade
+  match want {
+    :dry_bed => planting(:poplar, decade) + [Job { decade, work: :repair(:roof) }]
+    :warmth => [Job { decade, work: :repair(:boiler) }]
+    :plumbing => [Job { decade, work: :repair(:drains) }]
+    :quiet => letting.room.neighbours()
+      .filter_map(room => history.lodger(decade, room))
+      .filter(neighbour => neighbour.trade.habit is :noisy)
+      .map(neighbour => Job { decade, work: :evict(neighbour) })
+    :roses => planting(:roses, decade)
+    :apples => planting(:apple, decade)
+    :birds => planting(:poplar, decade)
+    :light => []
+  }
+}
+
+// The job that has the plant ready just in time, if the house goes back that far.
+fn planting(plant: Plant, needed: Decade) -> List<Job> {
+  decade = Decade.of(needed - plant.first_age) else return []
+  [Job { decade, work: :plant(plant) }]
+}
