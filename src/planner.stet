@@ -25,7 +25,7 @@ pub fn find_plan(game: Game) -> Plan? {
     var longer = List<Plan>()
     for plan in plans {
       for job in ideas(plan.game.history) {
-        if extended(plan, job) is some(next) { longer.push(next) }
+        if extended(copy plan, job) is some(next) { longer.push(next) }
       }
     }
 

@@ -1,0 +1,27 @@
+test "a house can be won, by doing what the plan says" (number: Int) {
+  var game = new_game(number)
+  plan = find_plan(game) else panic("there's a plan")
+  for step in plan.steps {
+    match step {
+      :work(job) => _ = game.work(job)
+      :end_turn => _ = game.end_turn()
+    }
+  }
+
+  expect game.is_won()
+}
+
+test "a number always gives the same house, and the next gives another" {
+  expect new_game(7).history.house == new_game(7).history.house
+  expect new_game(7).history.house != new_game(8).history.house
+}
+
+test "a house has at most one elder and one granddaughter from each family" (seed: Int) {
+  var rng = random.new(seed)
+  lodgers = draw_house(edit rng).lodgers
+  expect Set.of(lodgers.map(each => (each.family, each.arrival is :granddaughter))).size
+    == lodgers.size
+  for heir in lodgers.filter(each => each.arrival is :granddaughter) {
+    expect lodgers.any(elder => heir.is_granddaughter_of(elder))
+  }
+}
