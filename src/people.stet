@@ -28,14 +28,14 @@ pub table Family | first_name: Str | surname: Str | granddaughter: Str {
 }
 
 pub table Want | wish: Str     | complaint: Str {
-  dry_bed      | "a dry bed"   | "is dripped on"
-  warmth       | "warmth"      | "is cold"
-  plumbing     | "good drains" | "can smell the drains"
-  quiet        | "quiet"       | "can't sleep for the noise"
-  roses        | "roses"       | "pines for roses"
-  apples       | "apples"      | "has no apples"
-  birds        | "a poplar"    | "has no birds to watch"
-  light        | "no poplar"   | "has lost the light"
+  dry_bed      | "a dry bed"   | "dripped on"
+  warmth       | "warmth"      | "cold"
+  plumbing     | "good drains" | "sick of the drains"
+  quiet        | "quiet"       | "kept awake by the noise"
+  roses        | "roses"       | "pining for roses"
+  apples       | "apples"      | "short of apples"
+  birds        | "a poplar"    | "short of birds to watch"
+  light        | "no poplar"   | "robbed of light by the poplar"
 }
 
 pub type Habit =

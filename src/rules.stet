@@ -179,9 +179,12 @@ fn Question.turns_up(self, lodger: Lodger) -> Bool {
 }
 
 fn mood_sources(room: Room) -> List<Source> {
-  var subjects: List<Subject> = [:lodger(room), :part(:roof), :part(:boiler), :part(:drains)]
+  var subjects: List<Subject> = [:part(:roof), :part(:boiler), :part(:drains)]
   for plant in Plant.all { subjects.push(:plant(plant)) }
   for neighbour in room.neighbours() { subjects.push(:lodger(neighbour)) }
+
+  // With the lodger last, a newcomer's mood is put down to their coming.
+  subjects.push(:lodger(room))
   subjects.map(subject => Source { subject })
 }
 

@@ -1,0 +1,51 @@
+import ./fixtures { ada, tess }
+import ./house { House, Mishap }
+
+fn report_of(take house: House, job: Job) -> Text {
+  var history = History(house)
+  rewrites = history.apply(job)
+  changes(history, job, rewrites).map(line => Text(line[2..])).join("\n")
+}
+
+test "a patched roof is followed all the way to a granddaughter" {
+  house = House { lodgers: [ada, tess], mishaps: [Mishap { decade: 0, part: :roof }] }
+  expect report_of(house, Job { decade: 0, work: :repair(:roof) }) == """
+    1920s-70s  The roof is watertight, because of your repair.
+    1920s      Ada is happy, because the roof is watertight in the 1920s.
+    1930s-70s  The attic ceiling holds, because the roof is watertight in the
+               1920s-60s.
+    1930s      Ada stays on in the attic, because Ada is happy in the 1920s.
+               Mood: happy.
+    1960s      Ada's granddaughter Tess moves into the attic, because Ada is
+               happy in the 1930s. Mood: happy.
+    1970s      Tess stays on in the attic, because Tess is happy in the 1960s.
+               Mood: happy.
+    """
+}
+
+test "so is an eviction" {
+  expect report_of(House { lodgers: [ada, tess] }, Job { decade: 1, work: :evict(ada) }) == """
+    1930s      Ada is gone from the attic, because of your eviction.
+    1960s      Ada's granddaughter Tess never moves into the attic, because Ada
+               is gone from the attic in the 1930s.
+    1970s      Tess is gone from the attic, because Ada's granddaughter Tess
+               never moves into the attic in the 1960s.
+    """
+}
+
+test "a poplar's harm is reported along with its good" {
+  house = House { mishaps: [Mishap { decade: 2, part: :roof }] }
+  expect report_of(house, Job { decade: 0, work: :plant(:poplar) }) == """
+    1920s      The garden gets a poplar, because of your planting.
+    1930s-50s  The poplar stands tall, because the garden gets a poplar in the
+               1920s.
+    1940s-70s  The roof is watertight, because the poplar stands tall in the
+               1940s.
+    1940s-70s  The drains are cracked, because the garden gets a poplar in the
+               1920s.
+    1950s-70s  The attic ceiling holds, because the roof is watertight in the
+               1940s-60s.
+    1950s-70s  The cellar floor is rotten, because the drains are cracked in the
+               1940s.
+    """
+}
