@@ -1,0 +1,56 @@
+// Reads what the player types.
+import ./house { Decade, House, Lodger, Part, Plant }
+import ./jobs { Job, Work }
+import ./words { first_name }
+
+pub type Command = work(Job) | end_turn | house | help | quit
+
+pub table Mistake | message: Str {
+  unknown_command | "I don't know that command. Type help for a list."
+  which_part      | "Repair the roof, boiler, drains, ceiling, walls or floor: repair roof 1920"
+  which_plant     | "Plant roses, an apple or a poplar: plant apple 1930"
+  which_lodger    | "Give the first name of someone who comes to this house, and a decade."
+  which_decade    | "End with a decade, from 1920 to 1970."
+}
+
+// These let "repair the roof in the 1920s" mean "repair roof 1920".
+const fillers: List<Text> = ["the", "a", "an", "in", "to", "tree", "attic", "parlour", "cellar"]
+
+pub fn parse(line: Str, house: House) -> Command {
+  lower = line.lower_ascii()
+  words = lower.words().filter(word => not fillers.has(word))
+  match words {
+    ["end"] | ["end", "turn"] => :end_turn
+    ["house"] => :house
+    ["help"] | ["?"] => :help
+    ["quit"] => :quit
+    else => :work(parse_job(words, house))
+  }
+}
+
+fn parse_job(words: [Str], house: House) -> Job {
+  verb = words.first() else fail Mistake.unknown_command
+  noun = words.get(1) else ""
+  work: Work = match verb {
+    "repair" | "mend" | "fix" => :repair(Part.from_name(noun) else fail Mistake.which_part)
+    "plant" => :plant(Plant.from_name(noun) else fail Mistake.which_plant)
+    "lease" => :lease(find_lodger(noun, house))
+    "evict" => :evict(find_lodger(noun, house))
+    else => fail Mistake.unknown_command
+  }
+
+  [_, _, when] = words else fail Mistake.which_decade
+  Job { decade: parse_decade(when), work }
+}
+
+fn find_lodger(name: Str, house: House) -> Lodger {
+  house.lodgers.first_where(lodger => first_name(lodger).equals_no_case_ascii(name))
+    else fail Mistake.which_lodger
+}
+
+// Takes 1930, 1930s, 30 or 30s.
+fn parse_decade(word: Str) -> Decade {
+  tens = word.trim_prefix("19").trim_suffix("s").strip_suffix("0")?.parse_digits(10)
+    else fail Mistake.which_decade
+  Decade.of(tens - 2) else fail Mistake.which_decade
+}

@@ -1,0 +1,30 @@
+import ./fixtures { ada, tess }
+import ./report
+
+fn read(line: Str) -> Command { parse(line, House { lodgers: [ada, tess] }) }
+
+test "a job can be typed tersely or in full" {
+  line = each("repair roof 1930", "  Mend the ROOF in the 1930s ", "fix roof 30", "fix roof 30s")
+  expect read(line) == :work(Job { decade: 1, work: :repair(:roof) })
+}
+
+test "every job can be typed as the game words it" (decade: Decade, part: Part, plant: Plant) {
+  job = Job { decade, work: each(Work.repair(part), :plant(plant), :lease(ada), :evict(tess)) }
+  expect read(report.describe(job)) == :work(job)
+}
+
+test "a decade has to be one of the six" {
+  when = each("", "1910", "1980", "1935", "2020", "0", "-30", "1930 1940", "99999999999999999990")
+  expect read("plant roses {when}") fails :which_decade
+}
+
+test "a mistake says which word is wrong" {
+  expect read(each("dance", "the", "quit now")) fails :unknown_command
+  expect read(each("repair", "repair door 1920")) fails :which_part
+  expect read("plant oak 1920") fails :which_plant
+  expect read(each("lease", "evict cecil 1920")) fails :which_lodger
+}
+
+test "no line makes the parser panic" (line: Text, when: Text) {
+  _ = read(each(line, "plant roses {when}")) catch _ {}
+}
