@@ -2,4 +2,4 @@
 # Runs the built program, $PROGRAM, in an empty folder.
 set -eu
 
-"$PROGRAM" < /dev/null | grep -q 'Lodgers in Six Decades'
+"$PROGRAM" < /dev/null | grep -c 'LODGERS IN SIX DECADES'

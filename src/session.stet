@@ -1,0 +1,120 @@
+// The conversation with the player: a line comes in, and some lines go out.
+import ./command
+import ./deal { par }
+import ./game { Game, Refusal, happy_count, jobs_per_turn }
+import ./jobs { Job }
+import ./rent { lettings }
+import ./report
+import ./views
+import ./words { decade_name, first_name, paragraph, span }
+
+const commands = """
+  repair roof 1920   or the boiler, drains, ceiling, walls or floor
+  plant apple 1930   or roses, or a poplar
+  lease NAME 1940    give someone who's in town the room that they're after
+  evict NAME 1950    turn a lodger out for good
+  end                end the turn early, and collect the rent
+  house              every room in every decade
+  help, quit
+  """
+
+pub data Reply { lines: List<Text> = [], is_last: Bool = false }
+
+fn Reply.say(edit self, text: Str) { @lines.extend(paragraph(text)) }
+
+// Adds lines that are laid out already, after a gap.
+fn Reply.show(edit self, lines: [Text]) {
+  if not @lines.is_empty() { @lines.push("") }
+  @lines.extend(lines)
+}
+
+fn page(text: Str) -> List<Text> { text.lines().map(line => Text(line)) }
+
+pub fn welcome(game: Game, number: Int) -> Reply {
+  var reply = Reply {}
+  reply.say("LODGERS IN SIX DECADES")
+  reply.show(
+    paragraph(
+      "You have inherited No. {number}, Lantern Street, six times over: its doors open onto every "
+        + "decade from the 1920s to the 1970s. You have one toolbox, {jobs_per_turn} jobs a turn and "
+        + "{game.turn_limit} turns before the doors close. Leave a happy lodger in every room of every decade."
+    )
+  )
+  reply.show(views.overview(game.history))
+  reply.show(paragraph("Type help for the commands."))
+  reply.show([views.status(game)])
+  reply
+}
+
+pub fn respond(edit game: Game, line: Str) -> Reply {
+  var reply = Reply {}
+  if line.is_blank() { return reply }
+  request = command.parse(line, game.history.house) catch mistake {
+    reply.say(mistake.message)
+    return reply
+  }
+
+  match request {
+    :work(job) => work(edit game, job, edit reply)
+    :end_turn => end_turn(edit game, edit reply)
+    :house => {
+      reply.show(views.overview(game.history))
+      reply.show([views.status(game)])
+    }
+    :help => reply.show(page(commands))
+    :quit => reply.is_last = true
+  }
+
+  reply
+}
+
+fn work(edit game: Game, job: Job, edit reply: Reply) {
+  rewrites = game.work(job) catch refusal {
+    reply.say(excuse(job, refusal))
+    return
+  }
+
+  reply.say("You {report.describe(job)}, for £{job.cost()}.")
+  reply.lines.extend(report.changes(game.history, job, rewrites))
+  if game.jobs_left == 0 or game.is_won() {
+    end_turn(edit game, edit reply)
+  } else {
+    reply.show([views.status(game)])
+  }
+}
+
+fn excuse(job: Job, refusal: Refusal) -> Text {
+  when = decade_name(job.decade)
+  match refusal {
+    :game_over => "The doors have closed."
+    :no_jobs_left => "There's no time for another job this turn."
+    :too_dear(cost, purse) =>
+      "That costs £{cost}, and you have £{purse}. Rent comes in when the turn ends."
+    :already_sound(part) => "There's nothing wrong with {part.title} in the {when}."
+    :already_planted(plant) => "You've already planted {plant.title} in the {when}."
+    :out_of_town(lodger) =>
+      "{first_name(lodger)} is only in town in the {span(lodger.from, lodger.until)}."
+    :only_comes_home(lodger) => "{first_name(lodger)} takes no lease. She only comes if {lodger.family.first_name} was happy here to the end."
+    :was_evicted(lodger) => "You evicted {first_name(lodger)}, who won't be coming back."
+    :unfit(part) => "Nobody can live there in the {when} until you repair {part.title}."
+    :taken_by(lodger) => "{first_name(lodger)} already has the {lodger.room.name} in the {when}."
+    :not_living_here(lodger) => "{first_name(lodger)} doesn't live here in the {when}."
+  }
+}
+
+fn end_turn(edit game: Game, edit reply: Reply) {
+  rent = game.end_turn()
+  reply.show(["Turn {game.turns_ended} is over. You go round the decades, and collect £{rent}."])
+  reply.show(views.overview(game.history))
+  reply.is_last = game.is_over()
+  reply.show(if reply.is_last { paragraph(ending(game)) } else { [views.status(game)] })
+}
+
+fn ending(game: Game) -> Text {
+  if not game.is_won() {
+    return "The doors close, with {happy_count(game.history)} of {lettings.size} rooms happy. It can be done in {par} turns."
+  }
+
+  turns = game.turns_ended.with_noun("turn", "turns")
+  "Every window is lit, in all six decades. You win, in {turns} (par is {par}) and with £{game.purse} in hand."
+}
