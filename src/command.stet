@@ -3,7 +3,7 @@ import ./house { Decade, House, Lodger, Part, Plant }
 import ./jobs { Job, Work }
 import ./words { first_name }
 
-pub type Command = work(Job) | end_turn | house | help | quit
+pub type Command = work(Job) | end_turn | house | look(Decade) | people | rules | help | quit
 
 pub table Mistake | message: Str {
   unknown_command | "I don't know that command. Type help for a list."
@@ -21,7 +21,10 @@ pub fn parse(line: Str, house: House) -> Command {
   words = lower.words().filter(word => not fillers.has(word))
   match words {
     ["end"] | ["end", "turn"] => :end_turn
-    ["house"] => :house
+    ["house"] | ["look"] => :house
+    ["look", when] | ["look", "at", when] => :look(parse_decade(when))
+    ["people"] => :people
+    ["rules"] => :rules
     ["help"] | ["?"] => :help
     ["quit"] => :quit
     else => :work(parse_job(words, house))

@@ -24,7 +24,7 @@ table deed(work: Work) -> Str {
   :evict(_)  => "of your eviction"
 }
 
-table part_news(part: Part, is_broken: Bool) -> Str {
+pub table part_news(part: Part, is_broken: Bool) -> Str {
   :roof    | false => "the roof is watertight"
   :roof    | true  => "the roof leaks"
   :boiler  | false => "the boiler works"
@@ -78,7 +78,7 @@ fn introduction(lodger: Lodger) -> Text {
 }
 
 // The mood of a room's lodger, if it has one.
-pub fn mood(history: History, decade: Decade, room: Room) -> Str? {
+fn mood(history: History, decade: Decade, room: Room) -> Str? {
   match history.fact(decade, :mood(room)) {
     :happy => "happy"
     :unhappy(want) => want.complaint
@@ -86,7 +86,7 @@ pub fn mood(history: History, decade: Decade, room: Room) -> Str? {
   }
 }
 
-fn mood_news(history: History, decade: Decade, room: Room) -> Text {
+pub fn mood_news(history: History, decade: Decade, room: Room) -> Text {
   (some(lodger), some(feeling)) = (history.lodger(decade, room), mood(history, decade, room))
     else return "the {room.name} stands empty"
 

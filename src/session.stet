@@ -15,7 +15,35 @@ const commands = """
   evict NAME 1950    turn a lodger out for good
   end                end the turn early, and collect the rent
   house              every room in every decade
+  look 1930          one decade in full, with who's asking for a room, and prices
+  people             everyone who may ever come to the door
+  rules              how one decade leads to the next
   help, quit
+  """
+
+const rules = """
+  THE HOUSE  The attic needs the roof, the parlour needs the boiler and the
+  cellar needs the drains. Leave one broken, and by the next decade its room
+  is ruined. Nothing mends itself. A repair lasts until the next bad luck,
+  and costs less the earlier you do it.
+
+  LODGERS  A happy lodger stays for as long as they're in town. An unhappy
+  one pays nothing, and leaves when the decade ends. Those who are booked
+  come by themselves if their room is free, and the rest need a lease. Keep
+  a lodger happy through their last decade, and their heir, a granddaughter,
+  comes to the same room thirty years later if it's free.
+
+  HABITS  A noisy lodger spoils the quiet of the rooms above and below. After
+  a handy one, the boiler can't give out for a decade. A gardening one keeps
+  the roses going into the next decade.
+
+  THE GARDEN  Roses bloom at once, for two decades. An apple tree takes a
+  decade to grow, and bears for two. A poplar takes a decade and stands for
+  three. It keeps gales off the roof, but its roots crack the drains twenty
+  years after it's planted.
+
+  RENT  You collect it when a turn ends. Each room pays once for each decade,
+  however often you rewrite who lived there.
   """
 
 pub data Reply { lines: List<Text> = [], is_last: Bool = false }
@@ -41,7 +69,11 @@ pub fn welcome(game: Game, number: Int) -> Reply {
     )
   )
   reply.show(views.overview(game.history))
-  reply.show(paragraph("Type help for the commands."))
+  reply.show(
+    paragraph(
+      "Start with look 1920 and people. Type help for the commands, and rules for how it all works."
+    )
+  )
   reply.show([views.status(game)])
   reply
 }
@@ -61,6 +93,9 @@ pub fn respond(edit game: Game, line: Str) -> Reply {
       reply.show(views.overview(game.history))
       reply.show([views.status(game)])
     }
+    :look(decade) => reply.show(views.decade_in_full(game.history, decade))
+    :people => reply.show(views.people(game.history))
+    :rules => reply.show(page(rules))
     :help => reply.show(page(commands))
     :quit => reply.is_last = true
   }

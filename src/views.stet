@@ -1,10 +1,12 @@
 // Ways to look at the game. None of them changes it.
 import unicode
-import ./game { Game, happy_count }
+import ./game { Game, happy_count, obstacle }
 import ./history { History }
-import ./house { Decade, Plant, Room, decade_count }
+import ./house { Decade, Lodger, Part, Plant, Room, decade_count }
+import ./jobs { Job, Work }
 import ./rent { Letting, lettings }
-import ./words { capitalized, decade_name, first_name }
+import ./report
+import ./words { capitalized, decade_name, first_name, paragraph, span, year }
 
 fn columns(rows: [List<Text>]) -> List<Text> {
   unicode.format_table(rows, []).lines().map(line => Text(line))
@@ -50,4 +52,120 @@ fn room_cell(history: History, letting: Letting) -> Text {
 
 fn garden(history: History, decade: Decade) -> List<Plant> {
   Plant.all.filter(plant => history.fact(decade, :plant(plant)) is :growing)
+}
+
+// Everyone who may ever come to the door, by the room that they're after.
+pub fn people(history: History) -> List<Text> {
+  var rows = List<List<Text>>()
+  for room in Room.all {
+    if not rows.is_empty() { rows.push([]) }
+    rows.push([room.name.upper_ascii(), "", "In town", "Wants", "Notes"])
+    for lodger in history.house.lodgers
+        .filter(each => each.room == room)
+        .sorted_by(each => each.from) {
+      rows.push([
+        first_name(lodger),
+        lodger.trade.title,
+        span(lodger.from, lodger.until),
+        lodger.trade.want.wish,
+        notes(history, lodger).join(", "),
+      ])
+    }
+  }
+
+  columns(rows)
+}
+
+fn notes(history: History, lodger: Lodger) -> List<Text> {
+  var found = List<Text>()
+  if history.is_evicted(lodger, lodger.until) { found.push("evicted") }
+  match lodger.arrival {
+    :booked => found.push("booked")
+    :granddaughter => found.push("{lodger.family.first_name}'s heir")
+    :applicant => {}
+  }
+
+  if lodger.trade.habit is not :harmless { found.push(lodger.trade.habit.name) }
+  if history.house.lodgers.any(each => each.is_granddaughter_of(lodger)) {
+    found.push("has an heir")
+  }
+
+  found
+}
+
+// One decade, room by room, with the jobs that it needs and their prices.
+pub fn decade_in_full(history: History, decade: Decade) -> List<Text> {
+  var lines: List<Text> = ["THE {year(decade)}s"]
+  for room in Room.all {
+    lines.extend(paragraph(room_in_full(history, decade, room), capitalized(room.name).pad_end(9)))
+    if history.lodger(decade, room) is some(lodger) {
+      lines.extend(paragraph(profile(history, lodger), "    here "))
+    }
+
+    for lodger in history.house.lodgers.filter(
+      each => each.room == room and is_asking(history, decade, each)
+    ) {
+      lines.extend(paragraph(profile(history, lodger), "  asking "))
+    }
+  }
+
+  plants = garden(history, decade).map(plant => plant.title).join(", ")
+  lines.push(
+    "Garden   {if plants.is_empty() { "Nothing but grass" } else { capitalized(plants) }}."
+  )
+  for mishap in history.house.mishaps.filter(each => each.decade == decade) {
+    lines.push("Luck     {mishap_news(mishap.part)}")
+  }
+
+  lines.extend(paragraph(prices(history, decade), "Prices   "))
+  lines
+}
+
+// Whether the lodger would take a lease, if the room were free and fit.
+fn is_asking(history: History, decade: Decade, lodger: Lodger) -> Bool {
+  history.lodger(decade, lodger.room) != lodger
+    and obstacle(history, Job { decade, work: :lease(lodger) }) is none
+      | some(:taken_by(_) | :unfit(_))
+}
+
+fn room_in_full(history: History, decade: Decade, room: Room) -> Text {
+  var text = "{capitalized(report.mood_news(history, decade, room))}."
+  for part in [room.fixture, room.fabric] {
+    if history.fact(decade, :part(part)) is :broken {
+      text.add(" {capitalized(report.part_news(part, true))}.")
+    }
+  }
+
+  text
+}
+
+fn profile(history: History, lodger: Lodger) -> Text {
+  details = ["wants {lodger.trade.want.wish}"] + notes(history, lodger)
+  "{first_name(lodger)} {lodger.family.surname}, {lodger.trade.title}, {span(lodger.from, lodger.until)}: {details.join(", ")}"
+}
+
+fn mishap_news(part: Part) -> Text {
+  match part {
+    :roof => "A gale blows, which only a poplar keeps off the roof."
+    :boiler => "The boiler gives out, unless the last decade had a handy lodger."
+    else => "A hard frost gets at {part.title}."
+  }
+}
+
+fn prices(history: History, decade: Decade) -> Text {
+  var offers = List<(Text, Work)>()
+  for part in Part.all {
+    if history.fact(decade, :part(part)) is :broken {
+      offers.push(("repair {part.name}", :repair(part)))
+    }
+  }
+
+  // The price is the same for any plant, and for any lodger.
+  offers.push(("plant", :plant(:roses)))
+  if history.house.lodgers.first() is some(anyone) {
+    offers.extend([("lease", :lease(anyone)), ("evict", :evict(anyone))])
+  }
+
+  capitalized(offers.map(((name, work)) => "{name} £{Job { decade, work }.cost()}").join(", "))
+    + "."
 }

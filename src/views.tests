@@ -1,0 +1,47 @@
+import ./fixtures { ada, cecil, edith, tess }
+import ./house { House, Mishap }
+
+fn small_history() -> History {
+  History(House {
+    lodgers: [ada, tess, cecil, edith],
+    mishaps: [Mishap { decade: 1, part: :boiler }],
+  })
+}
+
+test "the overview has every room in every decade" {
+  expect overview(small_history()).join("\n") == """
+           Attic   Parlour  Cellar  Broken  Garden
+    1920s  :) Ada  empty    empty
+    1930s  :( Ada  empty    empty   boiler
+    1940s  empty   ruined   empty   boiler
+    1950s  empty   ruined   empty   boiler
+    1960s  empty   ruined   empty   boiler
+    1970s  empty   ruined   empty   boiler
+    """
+}
+
+test "a decade shows who's here, who's asking, what's wrong and what it costs" {
+  expect decade_in_full(small_history(), 1).join("\n") == """
+    THE 1930s
+    Attic    Ada is cold.
+        here Ada Pike, old sailor, 1920s-30s: wants warmth, booked, has an heir
+      asking Edith Hart, night nurse, 1930s-50s: wants quiet
+    Parlour  The parlour stands empty. The boiler is dead.
+      asking Cecil Bell, trombonist, 1920s-40s: wants warmth, noisy
+    Cellar   The cellar stands empty.
+    Garden   Nothing but grass.
+    Luck     The boiler gives out, unless the last decade had a handy lodger.
+    Prices   Repair boiler £4, plant £2, lease £1, evict £4.
+    """
+}
+
+test "the list of people shows family ties and evictions" {
+  var history = small_history()
+  _ = history.apply(Job { decade: 1, work: :evict(ada) })
+  expect people(history)[..4].join("\n") == """
+    ATTIC                 In town    Wants      Notes
+    Ada      old sailor   1920s-30s  warmth     evicted, booked, has an heir
+    Edith    night nurse  1930s-50s  quiet
+    Tess     clerk        1960s-70s  a dry bed  Ada's heir
+    """
+}
