@@ -3,7 +3,7 @@ import ./house { Decade, House, Lodger, Part, Plant }
 import ./jobs { Job, Work }
 import ./words { first_name }
 
-pub type Command = work(Job) | end_turn | house | look(Decade) | people | rules | help | quit
+pub type Command = work(Job) | end_turn | house | look(Decade) | people | book | rules | help | quit
 
 pub table Mistake | message: Str {
   unknown_command | "I don't know that command. Type help for a list."
@@ -24,6 +24,7 @@ pub fn parse(line: Str, house: House) -> Command {
     ["house"] | ["look"] => :house
     ["look", when] | ["look", "at", when] => :look(parse_decade(when))
     ["people"] => :people
+    ["book"] | ["rent"] | ["rent", "book"] => :book
     ["rules"] => :rules
     ["help"] | ["?"] => :help
     ["quit"] => :quit

@@ -3,6 +3,7 @@ import ./facts { Fact, Topic, topic_at }
 import ./history { History, Rewrite }
 import ./house { Decade, Lodger, Part, Plant, Room }
 import ./jobs { Job, Work }
+import ./rent { Letting, RentBook }
 import ./words { capitalized, decade_name, first_name, paragraph, span }
 
 // Such as "repair the roof in the 1920s".
@@ -175,4 +176,29 @@ pub fn changes(history: History, job: Job, rewrites: [Rewrite]) -> List<Text> {
     label = "  " + span(item.from, item.until).pad_end(11)
     paragraph("{capitalized(item.news)}, because {reason}.{item.sequel}", label)
   })
+}
+
+// What the rewrites do to the rent book. Rent follows a room's mood, so they share their causes.
+pub fn rent_changes(book: RentBook, rewrites: [Rewrite]) -> List<Text> {
+  var gained = List<Letting>(), lost = List<Letting>(), paid = List<Letting>()
+  for rewrite in rewrites {
+    Topic { decade, subject: :mood(room) } = topic_at(rewrite.place) else continue
+    letting = Letting { decade, room }
+    is_paid = book.receipts.has(letting)
+    if rewrite.after is :happy {
+      if is_paid { paid.push(letting) } else { gained.push(letting) }
+    } else if rewrite.before is :happy and not is_paid {
+      lost.push(letting)
+    }
+  }
+
+  rent_entry("Now due", gained)
+    + rent_entry("No longer due", lost)
+    + rent_entry("Collected before, so not due again", paid)
+}
+
+fn rent_entry(title: Str, lettings: [Letting]) -> List<Text> {
+  if lettings.is_empty() { return [] }
+  amounts = lettings.map(each => "{decade_name(each.decade)} {each.room.name} £{each.rent()}")
+  paragraph("{title}: {amounts.join(", ")}.", "  Rent book  ")
 }

@@ -1,4 +1,4 @@
-import ./fixtures { ada, tess }
+import ./fixtures { ada, edith, tess }
 import ./house { House, Mishap }
 
 fn report_of(take house: House, job: Job) -> Text {
@@ -48,4 +48,16 @@ test "a poplar's harm is reported along with its good" {
     1950s-70s  The cellar floor is rotten, because the drains are cracked in the
                1940s.
     """
+}
+
+test "the rent book's changes tell new rent from rent that's been collected" {
+  var history = History(House { lodgers: [ada, edith] }), book = RentBook()
+  _ = book.collect(history)
+  evicted = history.apply(Job { decade: 1, work: :evict(ada) })
+  expect rent_changes(book, evicted) == []
+  expect rent_changes(RentBook(), evicted) == ["  Rent book  No longer due: 1930s attic £3."]
+  expect rent_changes(book, history.apply(Job { decade: 1, work: :lease(edith) })) == [
+    "  Rent book  Now due: 1940s attic £4, 1950s attic £5.",
+    "  Rent book  Collected before, so not due again: 1930s attic £3.",
+  ]
 }

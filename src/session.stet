@@ -17,6 +17,7 @@ const commands = """
   house              every room in every decade
   look 1930          one decade in full, with who's asking for a room, and prices
   people             everyone who may ever come to the door
+  book               the rent book
   rules              how one decade leads to the next
   help, quit
   """
@@ -95,6 +96,7 @@ pub fn respond(edit game: Game, line: Str) -> Reply {
     }
     :look(decade) => reply.show(views.decade_in_full(game.history, decade))
     :people => reply.show(views.people(game.history))
+    :book => reply.show(views.rent_book(game))
     :rules => reply.show(page(rules))
     :help => reply.show(page(commands))
     :quit => reply.is_last = true
@@ -111,6 +113,7 @@ fn work(edit game: Game, job: Job, edit reply: Reply) {
 
   reply.say("You {report.describe(job)}, for £{job.cost()}.")
   reply.lines.extend(report.changes(game.history, job, rewrites))
+  reply.lines.extend(report.rent_changes(game.book, rewrites))
   if game.jobs_left == 0 or game.is_won() {
     end_turn(edit game, edit reply)
   } else {

@@ -54,6 +54,24 @@ fn garden(history: History, decade: Decade) -> List<Plant> {
   Plant.all.filter(plant => history.fact(decade, :plant(plant)) is :growing)
 }
 
+pub fn rent_book(game: Game) -> List<Text> {
+  var rows: List<List<Text>> = [heading()]
+  for decade in 0..decade_count {
+    rows.push(
+      [decade_name(decade)] + Room.all.map(room => rent_cell(game, Letting { decade, room }))
+    )
+  }
+
+  columns(rows)
+}
+
+fn rent_cell(game: Game, letting: Letting) -> Text {
+  amount = "£{letting.rent()}"
+  if game.book.receipts.has(letting) { return "{amount} collected" }
+  lodger = game.history.lodger(letting.decade, letting.room) else return "{amount} unlet"
+  "{amount} {if letting.is_happy(game.history) { "due from" } else { "held by" }} {first_name(lodger)}"
+}
+
 // Everyone who may ever come to the door, by the room that they're after.
 pub fn people(history: History) -> List<Text> {
   var rows = List<List<Text>>()

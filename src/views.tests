@@ -45,3 +45,14 @@ test "the list of people shows family ties and evictions" {
     Tess     clerk        1960s-70s  a dry bed  Ada's heir
     """
 }
+
+test "the rent book shows what's collected, due and held back" {
+  var game = Game(small_history().house, 3)
+  _ = game.end_turn()
+  _ = game.work(Job { decade: 0, work: :lease(cecil) })
+  expect rent_book(game)[..3].join("\n") == """
+           Attic           Parlour            Cellar
+    1920s  £2 collected    £3 due from Cecil  £1 unlet
+    1930s  £3 held by Ada  £4 held by Cecil   £2 unlet
+    """
+}
