@@ -3,7 +3,18 @@ import ./house { Decade, House, Lodger, Part, Plant }
 import ./jobs { Job, Work }
 import ./words { first_name }
 
-pub type Command = work(Job) | end_turn | house | look(Decade) | people | book | rules | help | quit
+pub type Command =
+  | work(Job)
+  | imagine(Job)
+  | hint
+  | end_turn
+  | house
+  | look(Decade)
+  | people
+  | book
+  | rules
+  | help
+  | quit
 
 pub table Mistake | message: Str {
   unknown_command | "I don't know that command. Type help for a list."
@@ -23,6 +34,8 @@ pub fn parse(line: Str, house: House) -> Command {
     ["end"] | ["end", "turn"] => :end_turn
     ["house"] | ["look"] => :house
     ["look", when] | ["look", "at", when] => :look(parse_decade(when))
+    ["imagine", ..] => :imagine(parse_job(words[1..], house))
+    ["hint"] => :hint
     ["people"] => :people
     ["book"] | ["rent"] | ["rent", "book"] => :book
     ["rules"] => :rules

@@ -1,8 +1,9 @@
 // The conversation with the player: a line comes in, and some lines go out.
 import ./command
 import ./deal { par }
-import ./game { Game, Refusal, happy_count, jobs_per_turn }
+import ./game { Game, Refusal, happy_count, jobs_per_turn, obstacle }
 import ./jobs { Job }
+import ./planner
 import ./rent { lettings }
 import ./report
 import ./views
@@ -13,6 +14,8 @@ const commands = """
   plant apple 1930   or roses, or a poplar
   lease NAME 1940    give someone who's in town the room that they're after
   evict NAME 1950    turn a lodger out for good
+  imagine JOB        see what a job would rewrite, for free
+  hint               ask the house what it would do next
   end                end the turn early, and collect the rent
   house              every room in every decade
   look 1930          one decade in full, with who's asking for a room, and prices
@@ -89,6 +92,8 @@ pub fn respond(edit game: Game, line: Str) -> Reply {
 
   match request {
     :work(job) => work(edit game, job, edit reply)
+    :imagine(job) => imagine(game, job, edit reply)
+    :hint => reply.say(hint(game))
     :end_turn => end_turn(edit game, edit reply)
     :house => {
       reply.show(views.overview(game.history))
@@ -118,6 +123,31 @@ fn work(edit game: Game, job: Job, edit reply: Reply) {
     end_turn(edit game, edit reply)
   } else {
     reply.show([views.status(game)])
+  }
+}
+
+// Tries the job on a copy of history, whether or not the player can afford it.
+fn imagine(game: Game, job: Job, edit reply: Reply) {
+  if obstacle(game.history, job) is some(refusal) {
+    reply.say(excuse(job, refusal))
+    return
+  }
+
+  var history = copy game.history
+  rewrites = history.apply(job)
+  reply.say("Suppose you {report.describe(job)}, for £{job.cost()}.")
+  reply.lines.extend(report.changes(history, job, rewrites))
+  reply.lines.extend(report.rent_changes(game.book, rewrites))
+  reply.say("That would take you from {happy_count(game.history)} happy to {happy_count(history)}.")
+}
+
+fn hint(game: Game) -> Text {
+  step = planner.find_plan(game)?.steps.first()
+    else return "The house is silent. It can see no way to win from here, though there may be one."
+
+  match step {
+    :work(job) => "The pipes knock out a message: {report.describe(job)}."
+    :end_turn => "The pipes knock out a message: end turn."
   }
 }
 
