@@ -64,7 +64,10 @@ fn lodger_news(history: History, decade: Decade, room: Room, before: Fact) -> Te
   }
 
   :home_of(lodger) = before else panic("a room that has become empty had a lodger")
-  if decade > lodger.from { return "{first_name(lodger)} is gone from the {room.name}" }
+  if decade > lodger.from {
+    return "the {room.name} stands empty without {first_name(lodger)}"
+  }
+
   "{introduction(lodger)} never moves into the {room.name}"
 }
 

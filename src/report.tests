@@ -25,11 +25,11 @@ test "a patched roof is followed all the way to a granddaughter" {
 
 test "so is an eviction" {
   expect report_of(House { lodgers: [ada, tess] }, Job { decade: 1, work: :evict(ada) }) == """
-    1930s      Ada is gone from the attic, because of your eviction.
-    1960s      Ada's granddaughter Tess never moves into the attic, because Ada
-               is gone from the attic in the 1930s.
-    1970s      Tess is gone from the attic, because Ada's granddaughter Tess
-               never moves into the attic in the 1960s.
+    1930s      The attic stands empty without Ada, because of your eviction.
+    1960s      Ada's granddaughter Tess never moves into the attic, because the
+               attic stands empty without Ada in the 1930s.
+    1970s      The attic stands empty without Tess, because Ada's granddaughter
+               Tess never moves into the attic in the 1960s.
     """
 }
 
