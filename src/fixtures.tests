@@ -1,7 +1,10 @@
 // Small houses and shorthands for the other tests.
+import random
 import ./facts { Fact, Subject, Topic }
+import ./game { obstacle }
 import ./history { Cause, History, Rewrite }
-import ./house { Decade, Lodger, Part, Room, decade_count }
+import ./house { Decade, Lodger, Part, Plant, Room, decade_count }
+import ./jobs { Job, Work }
 
 // She has the attic from the start.
 pub const ada = Lodger {
@@ -57,4 +60,20 @@ pub fn cause_of(changes: [Rewrite], decade: Decade, subject: Subject) -> Cause? 
 
 pub fn because(decade: Decade, subject: Subject) -> Cause {
   :rewrite(Topic { decade, subject }.place())
+}
+
+// Any job that makes sense as history stands, with each kind of work about as likely as another.
+pub fn random_job(history: History, edit rng: random.Rng) -> Job {
+  loop {
+    lodger = history.house.lodgers[rng.below(history.house.lodgers.size)]
+    work: Work = match rng.below(7) {
+      0 | 1 => :repair(Part.all[rng.below(Part.all.size)])
+      2 => :plant(Plant.all[rng.below(Plant.all.size)])
+      3 | 4 => :lease(lodger)
+      else => :evict(lodger)
+    }
+
+    job = Job { decade: rng.below(decade_count), work }
+    if obstacle(history, job) is none { return job }
+  }
 }

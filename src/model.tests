@@ -1,5 +1,8 @@
 // A plain telling of the house's story, a decade at a time, to compare the real history with. It
 // knows nothing of sources, places or partial replays.
+import random
+import ./deal
+import ./fixtures { random_job }
 import ./history { History }
 import ./house { Decade, House, Lodger, Mishap, Part, Plant, Room }
 import ./jobs { Job, Work }
@@ -170,5 +173,20 @@ test "history agrees with the plain story after every job" (
     _ = history.apply(job)
     done.push(job)
     for now, scene in story(house, done) { expect scene_in(history, now) == scene }
+  }
+}
+
+test "so does a dealt house, where no evicted lodger's granddaughter ever lives" (seed: Int) {
+  var history = copy deal.new_game(seed).history, rng = random.new(seed)
+  for _ in 0..21 {
+    _ = history.apply(random_job(history, edit rng))
+    for now, scene in story(history.house, history.jobs) {
+      expect scene_in(history, now) == scene
+      for heir in scene.lodgers.filter(each => each.arrival is :granddaughter) {
+        expect not history.jobs.any(
+          job => job.work is :evict(elder) and elder.family == heir.family and elder != heir
+        )
+      }
+    }
   }
 }

@@ -1,4 +1,6 @@
-import ./fixtures { ada, edith, tess }
+import random
+import ./deal
+import ./fixtures { ada, edith, random_job, tess }
 import ./house { House, Mishap }
 
 fn report_of(take house: House, job: Job) -> Text {
@@ -60,4 +62,38 @@ test "the rent book's changes tell new rent from rent that's been collected" {
     "  Rent book  Now due: 1940s attic £4, 1950s attic £5.",
     "  Rent book  Collected before, so not due again: 1930s attic £3.",
   ]
+}
+
+fn Item.tells(self, history: History, rewrite: Rewrite) -> Bool {
+  @news == news(history, rewrite) and @from <= topic_at(rewrite.place).decade <= @until
+}
+
+test "merging lines loses no rewrite, and no cause" (seed: Int) {
+  var history = copy deal.new_game(seed).history, rng = random.new(seed)
+  for _ in 0..21 {
+    rewrites = history.apply(random_job(history, edit rng))
+    told = items(history, rewrites)
+    expect not told.is_empty() or rewrites.is_empty()
+    for rewrite in rewrites {
+      Topic { decade, subject } = topic_at(rewrite.place)
+      :rewrite(place) = rewrite.cause else {
+        expect told.any(item => item.tells(history, rewrite) and item.reason is :job)
+        continue
+      }
+
+      cause = rewrites.first_where(each => each.place == place) else panic("it changed too")
+      when = topic_at(place).decade
+      if subject is :mood(room) and topic_at(place).subject == :lodger(room) {
+        feeling = mood(history, decade, room) else ""
+        expect told.any(item => item.tells(history, cause) and item.sequel.contains(feeling))
+        continue
+      }
+
+      item = told.first_where(each => each.tells(history, rewrite)) else panic("it isn't told")
+      expect item.tells(history, cause)
+        or (item.reason is :news(why, from, until)
+          and why == news(history, cause)
+          and from <= when <= until)
+    }
+  }
 }
