@@ -16,3 +16,18 @@
 5. I get three jobs a turn and can't spend what I don't have. A job that's refused costs nothing.
 6. If I evict a lodger, their granddaughter never moves in.
 7. Every house that I'm given can be won.
+
+## Other rules that a player would notice
+- The game's `rules` command gives the rules of decay, lodgers, habits, the garden and rent.
+- You start with £10. A room's rent rises by £1 a decade, and a job's price by a third of its price
+  in the 1920s, rounded down. Neither depends on who the lodger is.
+- The third job ends the turn, and so does the job that wins. Unused jobs aren't carried over.
+- A job can't be undone. It stands even if an earlier change makes it pointless.
+- Each person only ever takes one particular room, and it has to be empty and fit to be leased.
+- If several people have a claim to a room, your lease comes first, then whoever is staying on, then
+  a granddaughter, and then someone who's booked.
+- Booked lodgers and granddaughters only come in their first decade in town. A booked one who didn't
+  can still be given a lease, but a granddaughter can't.
+- An eviction also cancels that lodger's later leases.
+- An unhappy lodger names one complaint, and a fault in their own room comes first.
+- Games aren't saved. The same house number and commands always give the same game.
