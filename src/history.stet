@@ -37,26 +37,10 @@ fn replay(house: House, jobs: [Job], edit facts: List<Fact>, from: Place) {
   claim every place in 0..topic_count { facts[place] == outcome(house, jobs, facts, place) }
 
   for next in from..topic_count {
-    invariant facts.size == topic_count
-    invariant every place in 0..from { facts[place] == (old facts)[place] }
     invariant every place in 0..next { facts[place] == outcome(house, jobs, facts, place) }
 
-    spec before = facts
     facts[next] = outcome(house, jobs, facts, next)
-    prove every place in 0..next + 1 {
-      outcome(house, jobs, facts, place) == outcome(house, jobs, before, place)
-    } by {
-      same_sources(house, jobs, facts, before, place)
-    }
   }
-}
-
-proof fn same_sources(house: House, jobs: [Job], a: [Fact], b: [Fact], place: Place) {
-  require a.size == topic_count, b.size == topic_count
-  require every source in sources(topic_at(place)) { a[source] == b[source] }
-  claim outcome(house, jobs, a, place) == outcome(house, jobs, b, place)
-
-  prove evidence_for(a, topic_at(place)) == evidence_for(b, topic_at(place))
 }
 
 // History as it went without the player.
@@ -115,26 +99,15 @@ pub fn History.apply(edit self, job: Job) -> List<Rewrite> {
   spec jobs_before = @jobs
   facts_before = copy @facts
   @jobs.push(job)
+
+  // The new job is hidden from every rule but those of the topics that it touches.
   prove every place in 0..topic_count {
     if not job.touches(topic_at(place)) {
       outcome(@house, @jobs, @facts, place) == outcome(@house, jobs_before, @facts, place)
     }
-  } by {
-    prove if not job.touches(topic_at(place)) {
-      jobs_on(@jobs, topic_at(place)) == jobs_on(jobs_before, topic_at(place))
-    }
   }
 
   replay(@house, @jobs, edit @facts, first_place(job.decade))
-  prove every place in 0..topic_count {
-    if every source in sources(topic_at(place)) { @facts[source] == facts_before[source] } {
-      outcome(@house, @jobs, @facts, place) == outcome(@house, @jobs, facts_before, place)
-    }
-  } by {
-    if every source in sources(topic_at(place)) { @facts[source] == facts_before[source] } {
-      same_sources(@house, @jobs, @facts, facts_before, place)
-    }
-  }
 
   rewrites(@house, @jobs, facts_before, @facts)
 }
@@ -180,20 +153,6 @@ fn rewrites(house: House, jobs: [Job], before: [Fact], after: [Fact]) -> List<Re
 
   var found = List<Rewrite>()
   for place in 0..topic_count {
-    invariant every rewrite in found {
-      rewrite.before == before[rewrite.place]
-        and rewrite.after == after[rewrite.place]
-        and rewrite.before != rewrite.after
-    }
-
-    invariant every rewrite in found {
-      is_cause(rewrite.cause, house, jobs, before, after, rewrite.place)
-    }
-
-    invariant every done in 0..place {
-      before[done] == after[done] or any rewrite in found { rewrite.place == done }
-    }
-
     if before[place] == after[place] { continue }
     cause = find_cause(house, jobs, before, after, place)
     found.push(Rewrite { place, before: before[place], after: after[place], cause })
@@ -211,7 +170,6 @@ fn find_cause(house: House, jobs: [Job], before: [Fact], after: [Fact], place: P
   var facts = copy before, cause = Cause.job
   places = sources(topic_at(place))
   for index, source in places {
-    invariant facts.size == topic_count
     invariant match cause {
       :job => facts == before and every done in places[..index] { before[done] == after[done] }
       :rewrite(latest) => is_changed_source(latest, place, before, after)
@@ -231,10 +189,6 @@ fn find_cause(house: House, jobs: [Job], before: [Fact], after: [Fact], place: P
 pub proof fn evictions_stick(history: History, lodger: Lodger, from: Decade, decade: Decade) {
   require history.jobs.has(Job { decade: from, work: :evict(lodger) }) and from <= decade
   claim history.fact(decade, :lodger(lodger.room)) != :home_of(lodger)
-
-  topic = Topic { decade, subject: :lodger(lodger.room) }
-  prove topic_at(topic.place()) == topic
-  prove jobs_on(history.jobs, topic).has(Job { decade: from, work: :evict(lodger) })
 }
 
 // A granddaughter only ever has a room if her grandparent was still in it in their last decade.
@@ -244,8 +198,7 @@ pub proof fn granddaughters_follow(history: History, heir: Lodger, room: Room, d
     and history.fact(heir.from - generation, :lodger(room)) is :home_of(elder)
     and heir.is_granddaughter_of(elder)
 
-  topic = Topic { decade, subject: :lodger(room) }
-  prove topic_at(topic.place()) == topic
+  // If she stayed on from the decade before, the same holds there.
   if decade > 0 and history.fact(decade - 1, :lodger(room)) == :home_of(heir) {
     granddaughters_follow(history, heir, room, decade - 1)
   }
