@@ -1,5 +1,5 @@
 // Turns, money, and which jobs the player may do.
-import ./history { History, Rewrite }
+import ./history { History, Rewrite, lists_every_change }
 import ./house { Decade, House, Lodger, Part, Plant }
 import ./jobs { Job }
 import ./rent { RentBook, lettings }
@@ -100,6 +100,11 @@ pub fn Game.work(edit self, job: Job) -> List<Rewrite> {
     @history.jobs == old @history.jobs + [job]
       and @jobs_left == old @jobs_left - 1
       and @turns_ended == old @turns_ended
+  }
+
+  claim if succeeds {
+    @history.house == old @history.house
+      and lists_every_change(result, old @history.facts, @history.facts)
   }
 
   if @refusal(job) is some(reason) { fail reason }

@@ -112,7 +112,7 @@ pub fn History.apply(edit self, job: Job) -> List<Rewrite> {
   rewrites(@house, @jobs, facts_before, @facts)
 }
 
-spec fn lists_every_change(rewrites: [Rewrite], before: [Fact], after: [Fact]) -> Bool {
+pub spec fn lists_every_change(rewrites: [Rewrite], before: [Fact], after: [Fact]) -> Bool {
   before.size == topic_count
     and after.size == topic_count
     and (every rewrite in rewrites {
