@@ -96,14 +96,17 @@ pub fn people(history: History) -> List<Text> {
 
 fn notes(history: History, lodger: Lodger) -> List<Text> {
   var found = List<Text>()
-  if history.is_evicted(lodger, lodger.until) { found.push("evicted") }
+  if lodger.trade.habit is not :harmless { found.push(lodger.trade.habit.name) }
+
+  // An eviction cancels a booking, and no heir will come.
+  if history.is_evicted(lodger, lodger.until) { return found + ["evicted"] }
+
   match lodger.arrival {
     :booked => found.push("booked")
     :granddaughter => found.push("{lodger.family.first_name}'s heir")
     :applicant => {}
   }
 
-  if lodger.trade.habit is not :harmless { found.push(lodger.trade.habit.name) }
   if history.house.lodgers.any(each => each.is_granddaughter_of(lodger)) {
     found.push("has an heir")
   }

@@ -40,7 +40,7 @@ test "the list of people shows family ties and evictions" {
   _ = history.apply(Job { decade: 1, work: :evict(ada) })
   expect people(history)[..4].join("\n") == """
     ATTIC                 In town    Wants      Notes
-    Ada      old sailor   1920s-30s  warmth     evicted, booked, has an heir
+    Ada      old sailor   1920s-30s  warmth     evicted
     Edith    night nurse  1930s-50s  quiet
     Tess     clerk        1960s-70s  a dry bed  Ada's heir
     """
@@ -55,4 +55,12 @@ test "the rent book shows what's collected, due and held back" {
     1920s  £2 collected    £3 due from Cecil  £1 unlet
     1930s  £3 held by Ada  £4 held by Cecil   £2 unlet
     """
+}
+
+test "an evicted lodger's notes fit on the line" {
+  vicar = Lodger { ..ada, family: :marsh, trade: :vicar, room: :parlour }
+  heir = Lodger { ..vicar, from: 4, until: 5, arrival: :granddaughter }
+  var history = History(House { lodgers: [vicar, heir, Lodger { ..cecil, trade: :doctor }] })
+  _ = history.apply(Job { decade: 0, work: :evict(each(vicar, heir)) })
+  expect people(history).filter(line => line.char_count() >= 80) == []
 }
