@@ -1,7 +1,9 @@
 import random
 import ./deal
+import ./facts { Subject }
 import ./fixtures { ada, edith, random_job, tess }
-import ./house { House, Mishap }
+import ./house { House, Mishap, decade_count }
+import ./people { Family, Trade, Want }
 
 fn report_of(take house: House, job: Job) -> Text {
   var history = History(house)
@@ -95,5 +97,225 @@ test "merging lines loses no rewrite, and no cause" (seed: Int) {
           and why == news(history, cause)
           and from <= when <= until)
     }
+  }
+}
+
+fn booked(family: Family, trade: Trade, room: Room, from: Decade, until: Decade) -> Lodger {
+  Lodger { family, trade, room, from, until, arrival: :booked }
+}
+
+// A report's entries, each on one line, as in "1920s Ada is happy, because …".
+fn entries(lines: [Text]) -> List<Text> {
+  var found = List<Text>()
+  for line in lines {
+    text = line.words().list().join(" ")
+    if line.starts_with("   ") { found[found.size - 1].add(" {text}") } else { found.push(text) }
+  }
+
+  found
+}
+
+// What the report of the last job says about one lodger.
+fn said_of(name: Str, take house: House, jobs: [Job]) -> List<Text> {
+  var history = History(house), lines = List<Text>()
+  for job in jobs {
+    rewrites = history.apply(job)
+    lines = changes(history, job, rewrites)
+  }
+
+  entries(lines).filter(entry => entry.contains("s {name} "))
+}
+
+test "a job that mends the drains and kills the boiler blames the cold on the boiler" {
+  house = House {
+    lodgers: [
+      booked(:webb, :clerk, :cellar, 0, 1),
+      booked(:quinn, :stoker, :cellar, 1, 1),
+      booked(:pike, :sailor, :cellar, 2, 2),
+    ],
+    mishaps: [Mishap { decade: 0, part: :drains }, Mishap { decade: 2, part: :boiler }],
+  }
+
+  jobs = [
+    Job { decade: 1, work: :repair(:floor) },
+    Job { decade: 2, work: :repair(:floor) },
+    Job { decade: 0, work: :repair(:drains) },
+  ]
+  expect said_of("Ada", house, jobs)
+    == ["1940s Ada is cold, because the boiler is dead in the 1940s."]
+}
+
+test "noise was there before the job, even if another neighbour now makes it" {
+  house = House {
+    lodgers: [
+      booked(:bell, :trombonist, :attic, 0, 1),
+      booked(:costa, :dancer, :attic, 1, 1),
+      booked(:hart, :nurse, :parlour, 1, 1),
+    ],
+    mishaps: [Mishap { decade: 0, part: :boiler }],
+  }
+
+  jobs = [Job { decade: 1, work: :repair(:walls) }, Job { decade: 0, work: :repair(:boiler) }]
+  expect said_of("Edith", house, jobs) == [
+    "1930s Edith is no longer cold, because the boiler works in the 1930s. "
+      + "Mood: kept awake by the noise.",
+  ]
+}
+
+test "a newcomer's complaint isn't blamed on what would have cured the lodger they replace" {
+  house = House {
+    lodgers: [booked(:pike, :doctor, :attic, 0, 1), booked(:webb, :doctor, :attic, 1, 1)],
+    mishaps: [Mishap { decade: 0, part: :roof }, Mishap { decade: 1, part: :drains }],
+  }
+
+  jobs = [Job { decade: 1, work: :repair(:ceiling) }, Job { decade: 0, work: :repair(:roof) }]
+  expect said_of("Ada", house, jobs) == [
+    "1920s Ada is happy, because the roof is watertight in the 1920s.",
+    "1930s Ada has the attic in place of Tom, because Ada is happy in the 1920s. "
+      + "Mood: sick of the drains.",
+  ]
+}
+
+test "a newcomer's happiness isn't credited to what only the lodger they replace wanted" {
+  house = House {
+    lodgers: [booked(:pike, :clerk, :attic, 1, 2), booked(:webb, :birdwatcher, :attic, 2, 2)],
+    mishaps: [Mishap { decade: 1, part: :roof }],
+  }
+
+  jobs = [
+    Job { decade: 2, work: :repair(:roof) },
+    Job { decade: 2, work: :repair(:ceiling) },
+    Job { decade: 0, work: :plant(:poplar) },
+  ]
+  expect said_of("Ada", house, jobs) == [
+    "1930s Ada is happy, because the roof is watertight in the 1930s.",
+    "1940s Ada has the attic in place of Tom, because Ada is happy in the 1930s. Mood: happy.",
+  ]
+}
+
+// All that gives a room's lodger this complaint, in a plain telling that doesn't use the rules.
+fn grounds(history: History, decade: Decade, room: Room, want: Want) -> List<Subject> {
+  if want is :quiet {
+    return Room.all
+      .filter(other => (Int(other) - Int(room)).abs() == 1)
+      .filter(other => history.lodger(decade, other)?.trade.habit == :noisy)
+      .map(other => Subject.lodger(other))
+  }
+
+  trouble: (Subject, Fact) = match want {
+    :dry_bed if room is :attic => (:part(:roof), :broken)
+    :warmth => (:part(:boiler), :broken)
+    :plumbing => (:part(:drains), :broken)
+    :roses => (:plant(:roses), :nothing)
+    :apples => (:plant(:apple), :nothing)
+    :birds => (:plant(:poplar), :nothing)
+    :light => (:plant(:poplar), :growing)
+    else => return []
+  }
+
+  if history.fact(decade, trouble.0) == trouble.1 { [trouble.0] } else { [] }
+}
+
+// Each true way to say why a lodger's mood has changed. Only a newcomer may have none.
+fn true_accounts(
+  before: History,
+  after: History,
+  rewrites: [Rewrite],
+  decade: Decade,
+  lodger: Lodger,
+) -> List<Text> {
+  room = lodger.room
+  (headline, causes, sequel) = match (
+    before.fact(decade, :mood(room)),
+    after.fact(decade, :mood(room)),
+  ) {
+    (_, :happy) => (
+      Text("happy"),
+      [room.need, lodger.trade.want].flat_map(want => grounds(before, decade, room, want)),
+      Text(""),
+    )
+    (_, :unhappy(want)) if grounds(before, decade, room, want).is_empty() =>
+      (Text(want.complaint), grounds(after, decade, room, want), Text(""))
+    (:unhappy(cured), :unhappy(want)) if before.lodger(decade, room) == lodger => {
+      expect grounds(after, decade, room, cured) == []
+      (
+        "no longer {cured.complaint}",
+        grounds(before, decade, room, cured),
+        " Mood: {want.complaint}.",
+      )
+    }
+    else => return []
+  }
+
+  when = decade_name(decade)
+  rewrites
+    .filter(each => causes.any(subject => each.place == Topic { decade, subject }.place()))
+    .map(
+      cause => "{when} {first_name(lodger)} is {headline}, because {news(after, cause)} in the {when}.{sequel}"
+    )
+}
+
+// Does the job, and checks all that its printed report says about moods.
+fn expect_true_moods(edit history: History, job: Job) {
+  before = copy history
+  rewrites = history.apply(job)
+  told = entries(changes(history, job, rewrites))
+  for decade in 0..decade_count {
+    for room in Room.all {
+      lodger = history.lodger(decade, room) else continue
+      when = decade_name(decade)
+      said = told.filter(entry => entry.starts_with("{when} {first_name(lodger)} is "))
+      if before.fact(decade, :mood(room)) == history.fact(decade, :mood(room)) {
+        expect said == []
+      } else if said.is_empty() {
+        // A newcomer's mood may come with the news of their coming.
+        expect before.lodger(decade, room) != lodger
+        coming = capitalized(lodger_news(history, decade, room, before.fact(decade, :lodger(room))))
+        sequel = " Mood: {mood(history, decade, room) else panic("a lodger has a mood")}."
+        expect told.any(entry => entry.starts_with("{when} {coming}, ") and entry.ends_with(sequel))
+      } else {
+        accounts = true_accounts(before, history, rewrites, decade, lodger)
+        expect said.size == 1 and accounts.has(said[0])
+      }
+    }
+  }
+}
+
+test "every cause that's given for a complaint or a cure is true, in a dealt house" (seed: Int) {
+  var history = copy deal.new_game(seed).history, rng = random.new(seed)
+  for _ in 0..21 {
+    expect_true_moods(edit history, random_job(history, edit rng))
+  }
+}
+
+// Rooms are seldom empty here and trades often repeat, so one job changes a mood in several ways.
+fn crowded_history(edit rng: random.Rng) -> History {
+  var house = House {}, trades: List<Trade> = copy Trade.all[..]
+  rng.shuffle(edit trades)
+  for room in Room.all {
+    for decade in 0..decade_count {
+      family = Family.all[house.lodgers.size]
+      house.lodgers.push(booked(family, trades[rng.below(4)], room, decade, min(decade + 1, 5)))
+      if rng.chance(0.3) { house.mishaps.push(Mishap { decade, part: room.fixture }) }
+    }
+  }
+
+  var history = History(house)
+  for decade in 1..decade_count {
+    for room in Room.all {
+      _ = history.apply(Job { decade, work: :repair(room.fabric) })
+    }
+  }
+
+  history
+}
+
+test "and in a crowded one" (seed: Int) {
+  var rng = random.new(seed), history = crowded_history(edit rng)
+  for _ in 0..40 {
+    // Most jobs are only imagined, so that the house keeps its troubles.
+    var imagined = copy history
+    expect_true_moods(edit imagined, random_job(history, edit rng))
+    if rng.chance(0.2) { history = imagined }
   }
 }
