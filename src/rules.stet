@@ -2,7 +2,7 @@
 //
 // A rule is never shown the whole of history. It gets the facts that `sources` lists and the jobs
 // that touch its topic, so nothing else can sway it.
-import ./facts { Fact, Place, Subject, Topic, first_place }
+import ./facts { Fact, Place, Subject, Topic, first_place, topic_at }
 import ./house { House, Lodger, Mishap, Part, Plant, Room, generation, root_age }
 import ./jobs { Job, Work }
 import ./people { Habit, Want }
@@ -191,21 +191,26 @@ fn mood_sources(room: Room) -> List<Source> {
 fn Question.mood(self, room: Room) -> Fact {
   lodger = @lodger(room) else return :nothing
   for want in [room.need, lodger.trade.want] {
-    if not @is_met(want, room) { return :unhappy(want) }
+    if @evidence.any(each => each.denies(want, room)) { return :unhappy(want) }
   }
 
   :happy
 }
 
-fn Question.is_met(self, want: Want, room: Room) -> Bool {
+// Whether this fact is enough by itself to keep a room's lodger from what they want.
+pub fn Evidence.denies(self, want: Want, room: Room) -> Bool {
+  subject = topic_at(@place).subject
   match want {
-    :dry_bed => room is not :attic or @fact(:part(:roof)) is :sound
-    :warmth => @fact(:part(:boiler)) is :sound
-    :plumbing => @fact(:part(:drains)) is :sound
-    :quiet => not room.neighbours().any(next => @lodger(next)?.trade.habit == :noisy)
-    :roses => @fact(:plant(:roses)) is :growing
-    :apples => @fact(:plant(:apple)) is :growing
-    :birds => @fact(:plant(:poplar)) is :growing
-    :light => @fact(:plant(:poplar)) is not :growing
+    :dry_bed => room is :attic and subject is :part(:roof) and @fact is not :sound
+    :warmth => subject is :part(:boiler) and @fact is not :sound
+    :plumbing => subject is :part(:drains) and @fact is not :sound
+    :quiet => subject is :lodger(next)
+      and @fact is :home_of(neighbour)
+      and neighbour.trade.habit is :noisy
+      and room.neighbours().has(next)
+    :roses => subject is :plant(:roses) and @fact is not :growing
+    :apples => subject is :plant(:apple) and @fact is not :growing
+    :birds => subject is :plant(:poplar) and @fact is not :growing
+    :light => subject is :plant(:poplar) and @fact is :growing
   }
 }
