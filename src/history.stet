@@ -2,6 +2,7 @@
 import ./facts { Fact, Place, Subject, Topic, first_place, topic_at, topic_count }
 import ./house { Decade, House, Lodger, Room, generation }
 import ./jobs { Job }
+import ./people { Want }
 import ./rules { Evidence, decide, sources }
 
 pub type History {
@@ -154,7 +155,11 @@ fn rewrites(house: House, jobs: [Job], before: [Fact], after: [Fact]) -> List<Re
   var found = List<Rewrite>()
   for place in 0..topic_count {
     if before[place] == after[place] { continue }
-    cause = find_cause(house, jobs, before, after, place)
+    var cause = find_cause(house, jobs, before, after, place)
+    if topic_at(place) is Topic { decade, subject: :mood(room) } {
+      cause = mood_cause(cause, before, after, decade, room)
+    }
+
     found.push(Rewrite { place, before: before[place], after: after[place], cause })
   }
 
@@ -182,6 +187,44 @@ fn find_cause(house: House, jobs: [Job], before: [Fact], after: [Fact], place: P
   }
 
   cause
+}
+
+// What tips a mood over may not be the reason for it. It may only have uncovered a complaint that
+// another change brought about, or have mattered to the lodger who used to have the room.
+fn mood_cause(tipped: Cause, before: [Fact], after: [Fact], decade: Decade, room: Room) -> Cause {
+  proved require before.size == topic_count and after.size == topic_count
+
+  reasons = mood_reasons(before, after, decade, room)
+  if tipped is :rewrite(source) and reasons.has(source) { return tipped }
+  tenancy = Topic { decade, subject: :lodger(room) }.place()
+  if before[tenancy] != after[tenancy] { return :rewrite(tenancy) }
+  :rewrite(reasons.first() else panic("a lodger's mood only changes if a want is met or denied"))
+}
+
+// The changes that bring about the complaint of a room's lodger, or if there are none, cure one.
+fn mood_reasons(before: [Fact], after: [Fact], decade: Decade, room: Room) -> List<Place> {
+  proved require before.size == topic_count and after.size == topic_count
+
+  tenancy = Topic { decade, subject: :lodger(room) }.place()
+  mood = Topic { decade, subject: :mood(room) }.place()
+  :home_of(lodger) = after[tenancy] else return []
+  match (before[mood], after[mood]) {
+    (_, :happy) =>
+      denials(before, decade, room, room.need) + denials(before, decade, room, lodger.trade.want)
+    (_, :unhappy(want)) if denials(before, decade, room, want).is_empty() =>
+      denials(after, decade, room, want)
+    (:unhappy(cured), _) if before[tenancy] == after[tenancy] =>
+      denials(before, decade, room, cured)
+    else => []
+  }
+}
+
+// The facts that keep a room's lodger from what they want.
+fn denials(facts: [Fact], decade: Decade, room: Room, want: Want) -> List<Place> {
+  proved require facts.size == topic_count
+
+  sources(Topic { decade, subject: :mood(room) })
+    .filter(place => Evidence { place, fact: facts[place] }.denies(want, room))
 }
 
 // An evicted lodger is out of their room for that decade and every later one, whatever else is

@@ -3,7 +3,9 @@ import ./facts { Fact, Topic, topic_at }
 import ./history { History, Rewrite }
 import ./house { Decade, Lodger, Part, Plant, Room }
 import ./jobs { Job, Work }
+import ./people { Want }
 import ./rent { Letting, RentBook }
+import ./rules { Evidence }
 import ./words { capitalized, decade_name, first_name, paragraph, span }
 
 // Such as "repair the roof in the 1920s".
@@ -90,11 +92,23 @@ fn mood(history: History, decade: Decade, room: Room) -> Str? {
   }
 }
 
+fn mood_sequel(history: History, decade: Decade, room: Room) -> Text {
+  if mood(history, decade, room) is some(feeling) { " Mood: {feeling}." } else { "" }
+}
+
 pub fn mood_news(history: History, decade: Decade, room: Room) -> Text {
   (some(lodger), some(feeling)) = (history.lodger(decade, room), mood(history, decade, room))
     else return "the {room.name} stands empty"
 
   "{first_name(lodger)} is {feeling}"
+}
+
+// The complaint that a rewrite cures, if all that its cause does is uncover another one.
+fn cured_complaint(history: History, rewrite: Rewrite, room: Room) -> Want? {
+  (:unhappy(cured), :unhappy(want), :rewrite(place)) =
+    (rewrite.before, rewrite.after, rewrite.cause) else return none
+
+  if Evidence { place, fact: history.facts[place] }.denies(want, room) { none } else { cured }
 }
 
 // The new fact, as a clause that can be either a headline or a reason.
@@ -153,12 +167,15 @@ fn items(history: History, rewrites: [Rewrite]) -> List<Item> {
           if last.absorb(item) { continue }
         }
       }
-      :lodger(room) => if mood(history, decade, room) is some(feeling) {
-        item.sequel = " Mood: {feeling}."
-      }
+      :lodger(room) => item.sequel = mood_sequel(history, decade, room)
       :mood(room) => {
         // This one is the sequel to the news of its lodger.
         if rewrite.cause == :rewrite(Topic { decade, subject: :lodger(room) }.place()) { continue }
+        if cured_complaint(history, rewrite, room) is some(cured) {
+          lodger = history.lodger(decade, room) else panic("a complaint is a lodger's")
+          item.news = "{first_name(lodger)} is no longer {cured.complaint}"
+          item.sequel = mood_sequel(history, decade, room)
+        }
       }
     }
 

@@ -3,7 +3,7 @@ import ./deal
 import ./facts { Subject }
 import ./fixtures { ada, edith, random_job, tess }
 import ./house { House, Mishap, decade_count }
-import ./people { Family, Trade, Want }
+import ./people { Family, Trade }
 
 fn report_of(take house: House, job: Job) -> Text {
   var history = History(house)
@@ -67,7 +67,14 @@ test "the rent book's changes tell new rent from rent that's been collected" {
 }
 
 fn Item.tells(self, history: History, rewrite: Rewrite) -> Bool {
-  @news == news(history, rewrite) and @from <= topic_at(rewrite.place).decade <= @until
+  Topic { decade, subject } = topic_at(rewrite.place)
+  is_told_as_cure = (subject, rewrite.before, rewrite.after)
+      is (:mood(room), :unhappy(cured), :unhappy(want))
+    and history.lodger(decade, room) is some(lodger)
+    and @news == "{first_name(lodger)} is no longer {cured.complaint}"
+    and @sequel == " Mood: {want.complaint}."
+
+  (@news == news(history, rewrite) or is_told_as_cure) and @from <= decade <= @until
 }
 
 test "merging lines loses no rewrite, and no cause" (seed: Int) {
@@ -190,6 +197,20 @@ test "a newcomer's happiness isn't credited to what only the lodger they replace
   expect said_of("Ada", house, jobs) == [
     "1930s Ada is happy, because the roof is watertight in the 1930s.",
     "1940s Ada has the attic in place of Tom, because Ada is happy in the 1930s. Mood: happy.",
+  ]
+}
+
+test "but it is credited to a cure that the newcomer needs too" {
+  house = House {
+    lodgers: [ada, booked(:webb, :clerk, :attic, 1, 1)],
+    mishaps: [Mishap { decade: 0, part: :roof }],
+  }
+
+  jobs = [Job { decade: 1, work: :repair(:ceiling) }, Job { decade: 0, work: :repair(:roof) }]
+  expect said_of("Ada", house, jobs) == [
+    "1920s Ada is happy, because the roof is watertight in the 1920s.",
+    "1930s Ada has the attic in place of Tom, because Ada is happy in the 1920s. Mood: happy.",
+    "1930s Ada is happy, because the roof is watertight in the 1930s.",
   ]
 }
 
