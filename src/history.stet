@@ -12,6 +12,7 @@ pub type History {
 } where facts.size == topic_count
   // No fact is stale: each is what its rule gives for the facts that it depends on.
   claim every place in 0..topic_count { @facts[place] == outcome(@house, @jobs, @facts, place) }
+  claim moods_follow_wants(@facts, topic_count)
 
 fn jobs_on(jobs: [Job], topic: Topic) -> List<Job> { jobs.filter(job => job.touches(topic)) }
 
@@ -24,6 +25,9 @@ fn evidence_for(facts: [Fact], topic: Topic) -> List<Evidence> {
 
 fn outcome(house: House, jobs: [Job], facts: [Fact], place: Place) -> Fact {
   proved require facts.size == topic_count
+  claim if topic_at(place) is Topic { decade, subject: :mood(room) } {
+    follows_wants(result, facts, decade, room)
+  }
 
   topic = topic_at(place)
   decide(house, topic, jobs_on(jobs, topic), evidence_for(facts, topic))
@@ -33,12 +37,14 @@ fn outcome(house: House, jobs: [Job], facts: [Fact], place: Place) -> Fact {
 fn replay(house: House, jobs: [Job], edit facts: List<Fact>, from: Place) {
   require facts.size == topic_count
   proved require every place in 0..from { facts[place] == outcome(house, jobs, facts, place) }
-  claim facts.size == topic_count
+  proved require moods_follow_wants(facts, from)
+  claim facts.size == topic_count and moods_follow_wants(facts, topic_count)
   claim every place in 0..from { facts[place] == (old facts)[place] }
   claim every place in 0..topic_count { facts[place] == outcome(house, jobs, facts, place) }
 
   for next in from..topic_count {
     invariant every place in 0..next { facts[place] == outcome(house, jobs, facts, place) }
+    invariant moods_follow_wants(facts, next)
 
     facts[next] = outcome(house, jobs, facts, next)
   }
@@ -97,6 +103,9 @@ pub fn History.apply(edit self, job: Job) -> List<Rewrite> {
     }
   }
 
+  // What's blamed for a complaint brings it about, and what's credited with a cure cures it.
+  claim every rewrite in result { has_true_mood_cause(rewrite, old @facts, @facts) }
+
   spec jobs_before = @jobs
   facts_before = copy @facts
   @jobs.push(job)
@@ -130,6 +139,74 @@ spec fn is_changed_source(source: Place, place: Place, before: [Fact], after: [F
   sources(topic_at(place)).has(source) and before.get(source) != after.get(source)
 }
 
+// True of any rewrite that isn't about a mood.
+spec fn has_true_mood_cause(rewrite: Rewrite, before: [Fact], after: [Fact]) -> Bool {
+  Topic { decade, subject: :mood(room) } = topic_at(rewrite.place) else return true
+  is_true_mood_cause(rewrite.cause, before, after, decade, room)
+}
+
+// The cause is a change of lodger, or denies a want that used to be met, or used to deny one that's
+// now met. A lodger who's still unhappy is only said to be cured if the new complaint had its
+// reason already.
+spec fn is_true_mood_cause(
+  cause: Cause,
+  before: [Fact],
+  after: [Fact],
+  decade: Decade,
+  room: Room,
+) -> Bool {
+  if before.size != topic_count or after.size != topic_count { return false }
+  :rewrite(source) = cause else return false
+  tenancy = Topic { decade, subject: :lodger(room) }.place()
+  if source == tenancy { return before[tenancy] != after[tenancy] }
+
+  mood = Topic { decade, subject: :mood(room) }
+  was = Evidence { place: source, fact: before[source] }
+  now = Evidence { place: source, fact: after[source] }
+  match after[mood.place()] {
+    :happy => after[tenancy] is :home_of(lodger)
+      and ((was.denies(room.need, room) and is_met(after, decade, room, room.need))
+        or (was.denies(lodger.trade.want, room) and is_met(after, decade, room, lodger.trade.want)))
+    :unhappy(want) => if now.denies(want, room) {
+      is_met(before, decade, room, want)
+    } else {
+      before[tenancy] == after[tenancy]
+        and not is_met(before, decade, room, want)
+        and before[mood.place()] is :unhappy(cured)
+        and was.denies(cured, room)
+        and is_met(after, decade, room, cured)
+    }
+    else => false
+  }
+}
+
+spec fn is_met(facts: [Fact], decade: Decade, room: Room, want: Want) -> Bool {
+  facts.size == topic_count and every place in sources(Topic { decade, subject: :mood(room) }) {
+    not Evidence { place, fact: facts[place] }.denies(want, room)
+  }
+}
+
+spec fn moods_follow_wants(facts: [Fact], until: Int) -> Bool {
+  facts.size == topic_count and until <= topic_count and every place in 0..until {
+    if topic_at(place) is Topic { decade, subject: :mood(room) } {
+      follows_wants(facts[place], facts, decade, room)
+    }
+  }
+}
+
+// Whether this is the mood that the wants of the room's lodger call for.
+spec fn follows_wants(mood: Fact, facts: [Fact], decade: Decade, room: Room) -> Bool {
+  if facts.size != topic_count { return false }
+  :home_of(lodger) =
+    facts[Topic { decade, subject: :lodger(room) }.place()] else return mood is :nothing
+  if not is_met(facts, decade, room, room.need) { return mood == :unhappy(room.need) }
+  if not is_met(facts, decade, room, lodger.trade.want) {
+    return mood == :unhappy(lodger.trade.want)
+  }
+
+  mood is :happy
+}
+
 spec fn is_cause(
   cause: Cause,
   house: House,
@@ -147,6 +224,8 @@ spec fn is_cause(
 
 fn rewrites(house: House, jobs: [Job], before: [Fact], after: [Fact]) -> List<Rewrite> {
   proved require before.size == topic_count and after.size == topic_count
+  proved require moods_follow_wants(before, topic_count) and moods_follow_wants(after, topic_count)
+  claim every rewrite in result { has_true_mood_cause(rewrite, before, after) }
   claim lists_every_change(result, before, after)
   claim every rewrite in result {
     is_cause(rewrite.cause, house, jobs, before, after, rewrite.place)
@@ -193,6 +272,13 @@ fn find_cause(house: House, jobs: [Job], before: [Fact], after: [Fact], place: P
 // another change brought about, or have mattered to the lodger who used to have the room.
 fn mood_cause(tipped: Cause, before: [Fact], after: [Fact], decade: Decade, room: Room) -> Cause {
   proved require before.size == topic_count and after.size == topic_count
+  spec mood = Topic { decade, subject: :mood(room) }.place()
+  proved require before[mood] != after[mood]
+  proved require follows_wants(before[mood], before, decade, room)
+  proved require follows_wants(after[mood], after, decade, room)
+  claim never panics
+  claim is_true_mood_cause(result, before, after, decade, room)
+  claim result is :rewrite(source) and is_changed_source(source, mood, before, after)
 
   reasons = mood_reasons(before, after, decade, room)
   if tipped is :rewrite(source) and reasons.has(source) { return tipped }
