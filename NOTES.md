@@ -1,12 +1,7 @@
 # Notes
 
 ## Open questions about the spec
-- **Is rent paid back when its lodger is written out of history?** The spec doesn't say. Here the
-  player keeps it, and that room can never be charged for that decade again, whoever lives in it.
-- **When is history replayed?** The spec could mean once a turn. Here it's after each job, so that
-  every line of a report traces back to exactly one job.
-- **Can the player lose?** The spec gives only the aim. Here the doors close after a set number of
-  turns.
+None.
 
 ## Rules that must always hold
 1. Nothing I do changes a decade earlier than the one I did it in.
@@ -16,11 +11,17 @@
 5. I get three jobs a turn and can't spend what I don't have. A job that's refused costs nothing.
 6. If I evict a lodger, their granddaughter never moves in.
 7. Every house that I'm given can be won.
+8. When the report gives a cause for a lodger's complaint, that cause really brings the complaint
+   about. When it gives one for a cure, that cause really cures it.
 
 ## Other rules that a player would notice
 - The game's `rules` command gives the rules of decay, lodgers, habits, the garden and rent.
 - You start with £10. A room's rent rises by £1 a decade, and a job's price by a third of its price
   in the 1920s, rounded down. Neither depends on who the lodger is.
+- Collected rent is kept even if its lodger is written out of history, and that room can never be
+  charged for that decade again, whoever lives in it.
+- History is replayed after each job, so every line of a report traces back to exactly one job.
+- You lose if the turns run out before every room is happy.
 - The third job ends the turn, and so does the job that wins. Unused jobs aren't carried over.
 - A job can't be undone. It stands even if an earlier change makes it pointless.
 - Each person only ever takes one particular room, and it has to be empty and fit to be leased.
@@ -30,4 +31,11 @@
   can still be given a lease, but a granddaughter can't.
 - An eviction also cancels that lodger's later leases.
 - An unhappy lodger names one complaint, and a fault in their own room comes first.
+- If a job takes a lodger from one complaint to another whose reason was already there, the report
+  gives the cure: "Mabel is no longer dripped on, because …. Mood: sick of the drains." Noise counts
+  as already there even if the job changes which neighbour makes it.
+- If the job brings the new complaint about, the report gives that complaint and its cause, even if
+  the old one is cured too.
+- When one lodger replaces another, the newcomer's mood comes with the news of their coming. It only
+  gets a line of its own for a cause that matters to the newcomer.
 - Games aren't saved. The same house number and commands always give the same game.

@@ -36,6 +36,9 @@ Type one command on each line. In house No. 1, `repair boiler 1930` gives:
   each depends on is listed in src/rules.stet, and a rule is shown nothing else.
 - A job's list of rewrites has every fact that changed, and no others. Each names the job, or an
   earlier rewritten fact that it depends on.
+- In that list, a changed mood is put down to a change of lodger, or else to a fact that really
+  brings the complaint about or really cures one. Which facts give a lodger which complaint is taken
+  from src/rules.stet.
 - No room's rent is collected twice for one decade, and no receipt is ever lost. The purse is your
   savings plus those receipts, less the jobs that you've done, and is never below zero.
 - You never get more than three jobs a turn, and a refused job changes nothing.
@@ -45,8 +48,10 @@ Type one command on each line. In house No. 1, `repair boiler 1930` gives:
 ## What's only tested or checked
 - That the rules tell the right story. They're compared with a plain model in random games, which
   also check from end to end that an evicted lodger's granddaughter never moves in.
-- That the cause named is the one that tipped the balance, and that the printed report loses no
-  rewrite or cause.
+- That the cause named for anything but a mood is the one that tipped the balance, and that the
+  printed report loses no rewrite or cause.
+- That the printed report words a cure as a cure, and a complaint as a complaint. In random games,
+  each line about a mood is compared with a plain account of what stood in the lodger's way.
 - Which jobs are refused, the reading of commands, and all else that's printed.
 - That a house can be won is checked each time one is dealt, by playing it to a win in five turns.
   A hint comes from the same search, which can miss a win.
