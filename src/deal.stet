@@ -1,7 +1,9 @@
 // Makes a house from its number. This is the only place where chance comes in.
 import random { Rng }
 import ./game { Game }
-import ./house { Arrival, Decade, House, Lodger, Mishap, Room, decade_count, generation }
+import ./house {
+  Arrival, Decade, House, Lodger, Mishap, Room, decade_count, generation, has_one_elder_per_family,
+}
 import ./people { Family, Trade }
 import ./planner { Plan, find_plan }
 import ./rent { lettings }
@@ -31,9 +33,16 @@ fn is_worth_playing(plan: Plan) -> Bool {
 }
 
 fn draw_house(edit rng: Rng) -> House {
+  claim has_one_elder_per_family(result.lodgers)
+
   var house = House {}, families: List<Family> = copy Family.all[..]
   rng.shuffle(edit families)
+  prove every i in 0..Family.all.size { Int(Family.all[i]) == i }
+  prove Family.all[..].all_distinct(family => family)
+  proof permutation_distinct(families, Family.all[..], family => family)
   for room in Room.all {
+    invariant has_one_elder_per_family(house.lodgers) and are_unused(families, house.lodgers)
+
     // Each fixture breaks once in the first three decades, and perhaps again.
     house.mishaps.push(Mishap { decade: rng.between(0, 2), part: room.fixture })
     if rng.chance(0.5) {
@@ -42,8 +51,15 @@ fn draw_house(edit rng: Rng) -> House {
 
     // Someone comes to town for each room in each decade, and in the first it has a lodger already.
     for caller in 0..=decade_count {
+      invariant has_one_elder_per_family(house.lodgers) and are_unused(families, house.lodgers)
+
       is_booked = caller == 0 or (caller > 2 and rng.chance(0.3))
+      spec waiting = families
       family = families.pop() else panic("there are more families than callers")
+      prove waiting.has(family)
+      prove every each in families { waiting.has(each) and each != family }
+      prove families.all_distinct(each => each)
+      prove every each in house.lodgers { each.family != family and not families.has(each.family) }
       lodger = draw_lodger(
         edit rng,
         family,
@@ -52,6 +68,8 @@ fn draw_house(edit rng: Rng) -> House {
         if is_booked { :booked } else { :applicant },
       )
       house.lodgers.push(lodger)
+      prove has_one_elder_per_family(house.lodgers)
+      prove are_unused(families, house.lodgers)
       if Decade.of(lodger.until + generation) is some(from) and rng.chance(0.7) {
         house.lodgers.push(draw_lodger(edit rng, family, room, from, :granddaughter))
       }
@@ -61,6 +79,12 @@ fn draw_house(edit rng: Rng) -> House {
   house
 }
 
+// Whether the families are all different, and none of them has a lodger yet.
+spec fn are_unused(families: [Family], lodgers: [Lodger]) -> Bool {
+  families.all_distinct(family => family)
+    and every lodger in lodgers { not families.has(lodger.family) }
+}
+
 fn draw_lodger(
   edit rng: Rng,
   family: Family,
@@ -68,6 +92,8 @@ fn draw_lodger(
   from: Decade,
   arrival: Arrival,
 ) -> Lodger {
+  claim result.family == family and result.arrival == arrival
+
   // No tree can be grown by the first decade.
   trades = Trade.all.filter(trade => from > 0 or trade.want is not (:apples | :birds))
   trade = rng.choice(trades) else panic("there are trades")
