@@ -313,6 +313,19 @@ fn denials(facts: [Fact], decade: Decade, room: Room, want: Want) -> List<Place>
     .filter(place => Evidence { place, fact: facts[place] }.denies(want, room))
 }
 
+// Whoever has a room is in town, and it's the room that they're after. They're one of the house's
+// own people, unless they were given a lease.
+pub proof fn lodgers_belong(history: History, lodger: Lodger, room: Room, decade: Decade) {
+  require history.fact(decade, :lodger(room)) == :home_of(lodger)
+  claim lodger.room == room and lodger.from <= decade <= lodger.until
+  claim history.house.lodgers.has(lodger) or history.jobs.any(job => job.work == :lease(lodger))
+
+  // If they stayed on from the decade before, the same holds there.
+  if decade > 0 and history.fact(decade - 1, :lodger(room)) == :home_of(lodger) {
+    lodgers_belong(history, lodger, room, decade - 1)
+  }
+}
+
 // An evicted lodger is out of their room for that decade and every later one, whatever else is
 // done.
 pub proof fn evictions_stick(history: History, lodger: Lodger, from: Decade, decade: Decade) {

@@ -65,6 +65,16 @@ pub fn decide(house: House, topic: Topic, jobs: [Job], evidence: [Evidence]) -> 
   // Whatever claim an evicted lodger has to a room, they don't get it.
   claim if result is :home_of(lodger) { not jobs.any(job => job.work == :evict(lodger)) }
 
+  // A room only goes to someone who's in town, and who has a lease, is staying on or is after it.
+  claim if result is :home_of(lodger) and topic.subject is :lodger(room) {
+    lodger.from <= topic.decade <= lodger.until
+      and (jobs.any(job => job.work == :lease(lodger))
+        or evidence.any(
+          each => each.place == topic.place() - first_place(1) and each.fact == result
+        )
+        or (house.lodgers.has(lodger) and lodger.room == room))
+  }
+
   // A granddaughter is only in a room if she's staying on, or her grandparent had it.
   claim if result is :home_of(lodger) and lodger.arrival is :granddaughter {
     evidence.any(each => {
