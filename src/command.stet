@@ -28,6 +28,8 @@ pub table Mistake | message: Str {
 const fillers: List<Text> = ["the", "a", "an", "in", "to", "tree", "attic", "parlour", "cellar"]
 
 pub fn parse(line: Str, house: House) -> Command {
+  claim if succeeds and result is :work(job) { not job.lets_in_stranger(house) }
+
   lower = line.lower_ascii()
   words = lower.words().filter(word => not fillers.has(word))
   match words {

@@ -1,6 +1,8 @@
 // Turns, money, and which jobs the player may do.
-import ./history { History, Rewrite, lists_every_change }
-import ./house { Decade, House, Lodger, Part, Plant }
+import ./history {
+  History, Rewrite, evictions_stick, granddaughters_follow, lists_every_change, lodgers_belong,
+}
+import ./house { Decade, House, Lodger, Part, Plant, Room, generation, has_one_elder_per_family }
 import ./jobs { Job }
 import ./rent { RentBook, lettings }
 
@@ -21,12 +23,26 @@ pub type Game {
   claim @purse >= 0
   claim 0 <= @jobs_left <= jobs_per_turn
   claim @history.jobs.size + @jobs_left <= (@turns_ended + 1) * jobs_per_turn
+  claim has_one_elder_per_family(@history.house.lodgers)
+  claim every job in @history.jobs { not job.lets_in_stranger(@history.house) }
+  // An eviction is of one of the house's people, and isn't too late to cost them their last decade.
+  claim every job in @history.jobs {
+    if job.work is :evict(lodger) {
+      @history.house.lodgers.has(lodger) and job.decade <= lodger.until
+    }
+  }
+  // No job is ever undone.
+  claim every method {
+    every job in old @history.jobs { @history.jobs.has(job) }
+  }
   // No receipt is ever torn up.
   claim every method {
     every letting in old @book.receipts { @book.receipts.has(letting) }
   }
 
 pub fn Game.new(take house: House, turn_limit: Int) -> Game {
+  proved require has_one_elder_per_family(house.lodgers)
+
   Game {
     history: History(house),
     book: RentBook(),
@@ -94,6 +110,7 @@ pub fn Game.refusal(self, job: Job) -> Refusal? {
 }
 
 pub fn Game.work(edit self, job: Job) -> List<Rewrite> {
+  proved require not job.lets_in_stranger(@history.house)
   claim fails == ((old self).refusal(job) is not none)
   claim if fails { identical(self, old self) }
   claim if succeeds {
@@ -108,6 +125,12 @@ pub fn Game.work(edit self, job: Job) -> List<Rewrite> {
   }
 
   if @refusal(job) is some(reason) { fail reason }
+  prove if job.work is :evict(lodger) {
+    @history.house.lodgers.has(lodger) and job.decade <= lodger.until
+  } by {
+    if job.work is :evict(lodger) { lodgers_belong(@history, lodger, lodger.room, job.decade) }
+  }
+
   @purse -= job.cost()
   @jobs_left -= 1
   @history.apply(job)
@@ -123,4 +146,32 @@ pub fn Game.end_turn(edit self) -> Int {
   @jobs_left = jobs_per_turn
   @turns_ended += 1
   rent
+}
+
+// In any game, once a lodger has been evicted, no granddaughter of their family has any room in any
+// decade.
+pub proof fn evicted_lodgers_granddaughter_never_moves_in(
+  game: Game,
+  elder: Lodger,
+  heir: Lodger,
+  evicted: Decade,
+  decade: Decade,
+  room: Room,
+) {
+  require game.history.jobs.has(Job { decade: evicted, work: :evict(elder) })
+  require elder.arrival is not :granddaughter
+  require heir.arrival is :granddaughter and heir.family == elder.family
+  claim game.history.lodger(decade, room) != heir
+
+  // If she had a room, an elder of her family would have had it in their last decade. That can only
+  // be the evicted one, who was out by then.
+  if game.history.lodger(decade, room) == heir {
+    granddaughters_follow(game.history, heir, room, decade)
+    last = heir.from - generation
+    if game.history.lodger(last, room) is some(grandparent) {
+      lodgers_belong(game.history, grandparent, room, last)
+      prove grandparent == elder
+      evictions_stick(game.history, elder, evicted, last)
+    }
+  }
 }

@@ -1,6 +1,7 @@
 import ./fixtures { ada, cecil, edith, tess }
 import ./house { Mishap, Room }
 import ./jobs { Work }
+import ./people { Family }
 
 fn small_game() -> Game {
   Game(
@@ -48,7 +49,7 @@ test "a job costs more in a later decade, and has to be paid for" {
 }
 
 test "the game is won when every room is happy in every decade" {
-  lodgers = Room.all.map(room => Lodger { ..ada, room, until: 5 })
+  lodgers = Room.all.map(room => Lodger { ..ada, family: Family.all[Int(room)], room, until: 5 })
   var game = Game(House { lodgers, mishaps: [Mishap { decade: 5, part: :roof }] }, 2)
   expect happy_count(game.history) == 17 and not game.is_over()
   game.try_work(5, :repair(:roof))

@@ -1,6 +1,6 @@
 // What the player can do with the toolbox.
 import ./facts { Topic }
-import ./house { Decade, Lodger, Part, Plant }
+import ./house { Decade, House, Lodger, Part, Plant }
 
 pub type Work = repair(Part) | plant(Plant) | lease(Lodger) | evict(Lodger)
 
@@ -14,6 +14,11 @@ pub fn Job.touches(self, topic: Topic) -> Bool {
     :lease(lodger) => topic == Topic { decade: @decade, subject: :lodger(lodger.room) }
     :evict(lodger) => topic.decade >= @decade and topic.subject == :lodger(lodger.room)
   }
+}
+
+// Whether this is a lease for someone who isn't one of the house's people.
+pub spec fn Job.lets_in_stranger(self, house: House) -> Bool {
+  @work is :lease(lodger) and not house.lodgers.has(lodger)
 }
 
 // In pounds. Prices rise by a third of the 1920s' with each decade, so early work is cheap.

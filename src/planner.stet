@@ -41,6 +41,8 @@ pub fn find_plan(game: Game) -> Plan? {
 
 // Adds the job to the plan, first ending the turn if there's no time or money for it.
 fn extended(take plan: Plan, job: Job) -> Plan? {
+  proved require not job.lets_in_stranger(plan.game.history.house)
+
   if plan.game.refusal(job) is some(:no_jobs_left | :too_dear(_, _)) {
     _ = plan.game.end_turn()
     plan.steps.push(:end_turn)
@@ -53,6 +55,8 @@ fn extended(take plan: Plan, job: Job) -> Plan? {
 
 // Jobs that may help the earliest room that isn't happy. Nothing done later could.
 fn ideas(history: History) -> List<Job> {
+  claim every job in result { not job.lets_in_stranger(history.house) }
+
   Letting { decade, room } =
     lettings.first_where(letting => not letting.is_happy(history)) else return []
   lodger = history.lodger(decade, room) else {

@@ -111,6 +111,8 @@ pub fn respond(edit game: Game, line: Str) -> Reply {
 }
 
 fn work(edit game: Game, job: Job, edit reply: Reply) {
+  proved require not job.lets_in_stranger(game.history.house)
+
   rewrites = game.work(job) catch refusal {
     reply.say(excuse(job, refusal))
     return
