@@ -77,3 +77,14 @@ pub fn random_job(history: History, edit rng: random.Rng) -> Job {
     if obstacle(history, job) is none { return job }
   }
 }
+
+// A report's entries, each on one line, as in "1920s Ada is happy, because …".
+pub fn entries(lines: [Text]) -> List<Text> {
+  var found = List<Text>()
+  for line in lines {
+    text = line.words().list().join(" ")
+    if line.starts_with("   ") { found[found.size - 1].add(" {text}") } else { found.push(text) }
+  }
+
+  found
+}

@@ -1,7 +1,7 @@
 import random
 import ./deal
 import ./facts { Subject }
-import ./fixtures { ada, edith, random_job, tess }
+import ./fixtures { ada, edith, entries, random_job, tess }
 import ./house { House, Mishap, decade_count }
 import ./people { Family, Trade }
 
@@ -109,17 +109,6 @@ test "merging lines loses no rewrite, and no cause" (seed: Int) {
 
 fn booked(family: Family, trade: Trade, room: Room, from: Decade, until: Decade) -> Lodger {
   Lodger { family, trade, room, from, until, arrival: :booked }
-}
-
-// A report's entries, each on one line, as in "1920s Ada is happy, because …".
-fn entries(lines: [Text]) -> List<Text> {
-  var found = List<Text>()
-  for line in lines {
-    text = line.words().list().join(" ")
-    if line.starts_with("   ") { found[found.size - 1].add(" {text}") } else { found.push(text) }
-  }
-
-  found
 }
 
 // What the report of the last job says about one lodger.
