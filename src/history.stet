@@ -234,9 +234,11 @@ fn rewrites(house: House, jobs: [Job], before: [Fact], after: [Fact]) -> List<Re
   var found = List<Rewrite>()
   for place in 0..topic_count {
     if before[place] == after[place] { continue }
-    var cause = find_cause(house, jobs, before, after, place)
-    if topic_at(place) is Topic { decade, subject: :mood(room) } {
-      cause = mood_cause(cause, before, after, decade, room)
+    tipped = find_cause(house, jobs, before, after, place)
+    cause = match topic_at(place) {
+      Topic { decade, subject: :mood(room) } => mood_cause(tipped, before, after, decade, room)
+      Topic { decade, subject: :lodger(room) } => lodger_cause(tipped, before, after, decade, room)
+      else => tipped
     }
 
     found.push(Rewrite { place, before: before[place], after: after[place], cause })
@@ -266,6 +268,31 @@ fn find_cause(house: House, jobs: [Job], before: [Fact], after: [Fact], place: P
   }
 
   cause
+}
+
+// When a grandparent is replaced, the newcomer's mood may be what tips the room over to empty, by
+// keeping their own granddaughter away. That isn't why the one who used to come no longer does.
+fn lodger_cause(tipped: Cause, before: [Fact], after: [Fact], decade: Decade, room: Room) -> Cause {
+  proved require before.size == topic_count and after.size == topic_count
+  claim result == tipped
+    or (result is :rewrite(source)
+      and is_changed_source(
+        source,
+        Topic { decade, subject: :lodger(room) }.place(),
+        before,
+        after,
+      ))
+
+  place = Topic { decade, subject: :lodger(room) }.place()
+  (:home_of(heir), :nothing) = (before[place], after[place]) else return tipped
+  elders_decade = Decade.of(decade - generation) else return tipped
+  tenancy = Topic { decade: elders_decade, subject: :lodger(room) }.place()
+  mood = Topic { decade: elders_decade, subject: :mood(room) }.place()
+  if heir.from == decade and tipped == :rewrite(mood) and before[tenancy] != after[tenancy] {
+    return :rewrite(tenancy)
+  }
+
+  tipped
 }
 
 // What tips a mood over may not be the reason for it. It may only have uncovered a complaint that

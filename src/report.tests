@@ -203,6 +203,15 @@ test "but it is credited to a cure that the newcomer needs too" {
   ]
 }
 
+test "a granddaughter's absence isn't blamed on the mood of whoever replaced her grandparent" {
+  tom = booked(:webb, :baker, :attic, 1, 1)
+  house = House { lodgers: [ada, tess, tom, Lodger { ..tess, family: :webb }] }
+  expect said_of("Ada's", house, [Job { decade: 1, work: :evict(ada) }]) == [
+    "1960s Ada's granddaughter Tess never moves into the attic, "
+      + "because Tom has the attic in place of Ada in the 1930s.",
+  ]
+}
+
 // All that gives a room's lodger this complaint, in a plain telling that doesn't use the rules.
 fn grounds(history: History, decade: Decade, room: Room, want: Want) -> List<Subject> {
   if want is :quiet {
