@@ -7,7 +7,7 @@ import ./fixtures { entries, random_job }
 import ./history { History }
 import ./house { Decade, House, Lodger, Mishap, Part, Plant, Room }
 import ./jobs { Job }
-import ./people { Family, Trade }
+import ./people { Family, Habit, Trade }
 import ./report
 
 // A job, and history on each side of it.
@@ -144,6 +144,145 @@ fn read_entry(text: Str) -> Entry {
   entry
 }
 
+// A subject and its decade, which may be before the first.
+type Ground = (Int, Subject)
+
+// All that would account for a part's or a plant's new fact, as the game's `rules` tell it.
+fn Change.grounds(self, decade: Decade, subject: Subject) -> List<Ground> {
+  last = decade - 1
+  fact = @after.fact(decade, subject)
+  lasting = @having(last, subject, fact)
+  is_unlucky = subject is :part(part) and @after.house.mishaps.has(Mishap { decade, part })
+  match (subject, fact) {
+    (:plant(:roses), :growing) => {
+      is_tended = not lasting.is_empty() and not with_habit(@after, last, :gardening).is_empty()
+      tending = lasting + habit_only_in(@after, @before, last, :gardening)
+      plantings(:roses, decade, [0, 1]) + if is_tended { tending } else { [] }
+    }
+    (:plant(:roses), _) => lasting + habit_only_in(@before, @after, last, :gardening)
+    (:plant(:apple), _) => plantings(:apple, decade, [1, 2])
+    (:plant(:poplar), _) => plantings(:poplar, decade, [1, 2, 3])
+    (:part(:roof), _) if is_unlucky => lasting + @having(decade, :plant(:poplar), :growing)
+    (:part(:boiler), :sound) if is_unlucky => lasting + habit_only_in(@after, @before, last, :handy)
+    (:part(:boiler), _) if is_unlucky => lasting + habit_only_in(@before, @after, last, :handy)
+    (:part(:drains), :broken) => lasting + plantings(:poplar, decade, [2])
+    (:part(:ceiling), _) => lasting + @having(last, :part(:roof), fact)
+    (:part(:walls), _) => lasting + @having(last, :part(:boiler), fact)
+    (:part(:floor), _) => lasting + @having(last, :part(:drains), fact)
+    (:part(_), _) => lasting
+    else => []
+  }
+}
+
+// The subject, if it now has this fact.
+fn Change.having(self, decade: Int, subject: Subject, fact: Fact) -> List<Ground> {
+  if decade >= 0 and @after.fact(decade, subject) == fact { [(decade, subject)] } else { [] }
+}
+
+fn plantings(plant: Plant, decade: Decade, ages: [Int]) -> List<Ground> {
+  ages.map(age => (decade - age, Subject.planting(plant)))
+}
+
+fn with_habit(history: History, decade: Int, habit: Habit) -> List<Ground> {
+  Room.all
+    .filter(room => decade >= 0 and history.lodger(decade, room)?.trade.habit == habit)
+    .map(room => (decade, Subject.lodger(room)))
+}
+
+// The lodgers who have a habit in one history, if nobody has it in the other.
+fn habit_only_in(one: History, other: History, decade: Int, habit: Habit) -> List<Ground> {
+  if with_habit(other, decade, habit).is_empty() { with_habit(one, decade, habit) } else { [] }
+}
+
+// All that would account for a change of lodger: the state of the room, or a claim to it that's
+// been gained or lost.
+fn Change.lodger_grounds(self, decade: Decade, room: Room) -> List<Ground> {
+  (gone, come) = (@before.lodger(decade, room), @after.lodger(decade, room))
+  var found = List<Ground>()
+  if gone is none { found.extend(@having(decade, :part(room.fabric), :sound)) }
+  if come is none { found.extend(@having(decade, :part(room.fabric), :broken)) }
+
+  // Anyone's lost claim can leave the room empty, or leave it to another. But news that someone
+  // never moves in is about that person, so only their own claim accounts for it.
+  is_personal = come is none and gone?.from == decade
+  for then in 0..decade {
+    is_same_lodger = @before.lodger(then, room) == @after.lodger(then, room)
+    if successor(@before, then, room, decade) is some(next)
+        and @before.fact(then, :mood(room)) is :happy
+        and next != come
+        and (next == gone or not is_personal) {
+      found.push((then, if is_same_lodger { :mood(room) } else { :lodger(room) }))
+    }
+
+    next = successor(@after, then, room, decade) else continue
+    if @after.fact(then, :mood(room)) is :happy {
+      if next == come { found.extend([(then, :lodger(room)), (then, :mood(room))]) }
+    } else if next != come and (next == gone or not is_personal) {
+      found.push((then, :mood(room)))
+    }
+  }
+
+  found
+}
+
+// Who would have a claim to the room in a later decade, if its lodger were happy in this one.
+fn successor(history: History, decade: Decade, room: Room, later: Decade) -> Lodger? {
+  lodger = try history.lodger(decade, room)
+  if later == decade + 1 and later <= lodger.until and not history.is_evicted(lodger, later) {
+    return lodger
+  }
+
+  if later != decade + 3 or lodger.until != decade { return none }
+  history.house.lodgers.first_where(each => each.family == lodger.family and each.from == later)
+}
+
+// The changes that really bring this one about. A mood's are checked in report.tests.
+fn Change.causes(self, topic: Topic, changed: [Topic]) -> List<Topic> {
+  grounds = match topic.subject {
+    :lodger(room) => @lodger_grounds(topic.decade, room)
+    :mood(_) => return changed.filter(each => each.decade == topic.decade and each != topic)
+    else => @grounds(topic.decade, topic.subject)
+  }
+
+  changed.filter(each => grounds.has((each.decade, each.subject)))
+}
+
+// What the report calls the job, if this change is the job's own doing.
+fn Change.deed(self, topic: Topic) -> Str? {
+  Topic { decade, subject } = topic
+  is_now = decade == @job.decade
+  match (@job.work, subject) {
+    (:repair(part), :part(mended)) if is_now and part == mended => "of your repair"
+    (:plant(plant), :planting(planted)) if is_now and plant == planted => "of your planting"
+    (:lease(lodger), :lodger(room)) if is_now and @after.lodger(decade, room) == lodger =>
+      "of your lease"
+    (:evict(lodger), :lodger(room)) if @before.lodger(decade, room) == lodger => "of your eviction"
+    else => none
+  }
+}
+
+fn expect_true_cause(change: Change, changed: [Topic], entry: Entry) {
+  var cited = List<Decade>()
+  for topic in changed.filter(each => change.is_told_by(each, entry)) {
+    causes = change.causes(topic, changed)
+    given = causes.filter(
+      each => entry.cause_decades.has(each.decade) and change.news(each) == entry.cause
+    )
+    cited.extend(given.map(each => each.decade))
+
+    // After a line's first decade, it's enough that the same thing lasts.
+    lasts =
+      topic.decade > entry.decades[0] and causes.has(Topic { ..topic, decade: topic.decade - 1 })
+    if given.is_empty() and not lasts and change.deed(topic) != entry.cause {
+      panic(
+        "not a cause: {entry.decades} {entry.headline}, because {entry.cause} {entry.cause_decades}"
+      )
+    }
+  }
+
+  expect entry.cause_decades.all(decade => cited.has(decade))
+}
+
 fn expect_true_report(change: Change, lines: [Text]) {
   changed = change.topics()
   told = entries(lines).map(text => read_entry(text))
@@ -154,9 +293,7 @@ fn expect_true_report(change: Change, lines: [Text]) {
       expect changed.any(topic => topic.decade == decade and change.is_told_by(topic, entry))
     }
 
-    for decade in entry.cause_decades {
-      expect changed.any(topic => topic.decade == decade and change.news(topic) == entry.cause)
-    }
+    expect_true_cause(change, changed, entry)
   }
 
   // Every change is told once. Only a mood may be left to the news of a change of lodger.
@@ -199,7 +336,7 @@ fn tangled_house(edit rng: Rng) -> House {
   house
 }
 
-test "a printed report tells what changed, and nothing else, in a tangled house" (seed: Int) {
+test "a printed report tells just what changed, and truly why, in a tangled house" (seed: Int) {
   var rng = random.new(seed), history = History(tangled_house(edit rng))
   for _ in 0..40 {
     job = random_job(history, edit rng)
