@@ -198,23 +198,12 @@ pub fn changes(history: History, job: Job, rewrites: [Rewrite]) -> List<Text> {
   })
 }
 
-// What the rewrites do to the rent book. Rent follows a room's mood, so they share their causes.
+// Rent follows a room's mood, so these lines share the causes of the lines about moods.
 pub fn rent_changes(book: RentBook, rewrites: [Rewrite]) -> List<Text> {
-  var gained = List<Letting>(), lost = List<Letting>(), paid = List<Letting>()
-  for rewrite in rewrites {
-    Topic { decade, subject: :mood(room) } = topic_at(rewrite.place) else continue
-    letting = Letting { decade, room }
-    is_paid = book.receipts.has(letting)
-    if rewrite.after is :happy {
-      if is_paid { paid.push(letting) } else { gained.push(letting) }
-    } else if rewrite.before is :happy and not is_paid {
-      lost.push(letting)
-    }
-  }
-
-  rent_entry("Now due", gained)
-    + rent_entry("No longer due", lost)
-    + rent_entry("Collected before, so not due again", paid)
+  shift = book.shift(rewrites)
+  rent_entry("Now due", shift.now_due)
+    + rent_entry("No longer due", shift.no_longer_due)
+    + rent_entry("Collected before, so not due again", shift.collected_before)
 }
 
 fn rent_entry(title: Str, lettings: [Letting]) -> List<Text> {
