@@ -2,13 +2,16 @@
 // job. It uses none of the report's code, nor the list of rewrites, and has its own words on
 // purpose.
 import random { Rng }
+import ./deal
 import ./facts { Fact, Subject, Topic }
 import ./fixtures { entries, random_job }
+import ./game { Game }
 import ./history { History }
 import ./house { Decade, House, Lodger, Mishap, Part, Plant, Room }
 import ./jobs { Job }
 import ./people { Family, Habit, Trade }
 import ./report
+import ./session
 
 // A job, and history on each side of it.
 data Change { job: Job, before: History, after: History }
@@ -347,4 +350,85 @@ test "a printed report tells just what changed, and truly why, in a tangled hous
     // Half of the jobs are only imagined, so that the house keeps its troubles.
     if rng.chance(0.5) { history = after }
   }
+}
+
+// A room in a decade.
+type Rent = (Int, Room)
+
+fn pounds(rent: Rent) -> Int { [2, 3, 1][Int(rent.1)] + rent.0 }
+
+// Earliest first, and then from the top of the house down.
+fn happy_rooms(history: History) -> List<Rent> {
+  var found = List<Rent>()
+  for decade in 0..6 {
+    for room in Room.all {
+      if history.fact(decade, :mood(room)) is :happy { found.push((decade, room)) }
+    }
+  }
+
+  found
+}
+
+fn except(rents: [Rent], others: [Rent]) -> List<Rent> {
+  rents.filter(rent => not others.has(rent))
+}
+
+fn Change.rent_entries(self, collected: [Rent]) -> List<Text> {
+  (was_happy, is_happy) = (happy_rooms(@before), happy_rooms(@after))
+  cheered = except(is_happy, was_happy)
+  rent_entry("Now due", except(cheered, collected))
+    + rent_entry("No longer due", except(except(was_happy, is_happy), collected))
+    + rent_entry("Collected before, so not due again", cheered.filter(rent => collected.has(rent)))
+}
+
+fn rent_entry(title: Str, rents: [Rent]) -> List<Text> {
+  amounts = rents.map(rent => "{1920 + 10 * rent.0}s {rent.1.name} £{pounds(rent)}")
+  if rents.is_empty() { [] } else { ["Rent book {title}: {amounts.join(", ")}."] }
+}
+
+// Checks the indented lines under the first line of an answer, which are its report.
+fn expect_true_answer(change: Change, collected: [Rent], answer: [Text]) {
+  lines = answer[1..]
+  printed = lines[..lines.find_where(line => not line.starts_with("  ")) else lines.size]
+  rent_from = printed.find_where(line => line.starts_with("  Rent book")) else printed.size
+  expect_true_report(change, printed[..rent_from])
+  expect entries(printed[rent_from..]) == change.rent_entries(collected)
+}
+
+// Plays at random, imagining each job before trying it. The rents that have been collected are
+// noted here, so that the game's own book isn't trusted.
+fn audit_game(take game: Game, edit rng: Rng) {
+  var collected = List<Rent>()
+  while not game.is_over() {
+    job = random_job(game.history, edit rng)
+    var after = copy game.history
+    _ = after.apply(job)
+    change = Change { job, before: copy game.history, after }
+
+    imagined = session.respond(edit game, "imagine {report.describe(job)}").lines
+    expect_true_answer(change, collected, imagined)
+    expect game.history.facts == change.before.facts
+
+    is_ending = rng.chance(0.1)
+    answer = session.respond(edit game, if is_ending { "end" } else { report.describe(job) }).lines
+    is_done = answer[0].starts_with("You ")
+    expect game.history.facts == if is_done { change.after.facts } else { change.before.facts }
+    if is_done { expect_true_answer(change, collected, answer) }
+
+    if answer.first_where(line => line.contains(" is over. ")) is some(line) {
+      due = except(happy_rooms(game.history), collected)
+      expect line.ends_with("collect £{due.sum(rent => pounds(rent))}.")
+      collected.extend(due)
+    }
+  }
+}
+
+test "so do the answers in a whole game, and their rent book lines are exact" (seed: Int) {
+  var rng = random.new(seed)
+  audit_game(Game(tangled_house(edit rng), 12), edit rng)
+}
+
+test "and in a game in a dealt house" (seed: Int) {
+  var rng = random.new(seed)
+  audit_game(deal.new_game(seed), edit rng)
 }
