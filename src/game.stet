@@ -1,10 +1,11 @@
 // Turns, money, and which jobs the player may do.
+import ./facts { Topic }
 import ./history {
   History, Rewrite, evictions_stick, granddaughters_follow, lists_every_change, lodgers_belong,
 }
 import ./house { Decade, House, Lodger, Part, Plant, Room, generation, has_one_elder_per_family }
 import ./jobs { Job }
-import ./rent { RentBook, lettings }
+import ./rent { Letting, RentBook, is_listed, lettings }
 
 pub const jobs_per_turn = 3
 pub const savings = 10
@@ -55,7 +56,12 @@ pub fn Game.new(take house: House, turn_limit: Int) -> Game {
 
 pub fn happy_count(history: History) -> Int { lettings.count(letting => letting.is_happy(history)) }
 
-pub fn Game.is_won(self) -> Bool { happy_count(@history) == lettings.size }
+pub fn Game.is_won(self) -> Bool {
+  claim result == every letting: Letting { letting.is_happy(@history) }
+
+  prove every letting: Letting { lettings.has(letting) } by { is_listed(letting) }
+  happy_count(@history) == lettings.size
+}
 
 pub fn Game.is_over(self) -> Bool { @is_won() or @turns_ended >= @turn_limit }
 
@@ -124,6 +130,17 @@ pub fn Game.work(edit self, job: Job) -> List<Rewrite> {
       and lists_every_change(result, old @history.facts, @history.facts)
   }
 
+  // A job leaves earlier decades alone, and takes its price and no rent.
+  claim every topic: Topic {
+    if topic.decade < job.decade {
+      @history.fact(topic.decade, topic.subject) == (old @history).fact(topic.decade, topic.subject)
+    }
+  }
+
+  claim if succeeds {
+    @purse == old @purse - job.cost() and identical(@book, old @book)
+  }
+
   if @refusal(job) is some(reason) { fail reason }
   prove if job.work is :evict(lodger) {
     @history.house.lodgers.has(lodger) and job.decade <= lodger.until
@@ -141,6 +158,12 @@ pub fn Game.end_turn(edit self) -> Int {
   claim identical(@history, old @history) and @purse == old @purse + result
   claim @jobs_left == jobs_per_turn and @turns_ended == old @turns_ended + 1
 
+  // Every happy room now has a receipt, and no other room gets one.
+  claim every letting: Letting {
+    @book.receipts.has(letting) == ((old @book.receipts).has(letting) or letting.is_happy(@history))
+  }
+
+  prove every letting: Letting { lettings.has(letting) } by { is_listed(letting) }
   rent = @book.collect(@history)
   @purse += rent
   @jobs_left = jobs_per_turn

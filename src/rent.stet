@@ -18,6 +18,8 @@ fn every_letting() -> List<Letting> {
   all
 }
 
+pub proof fn is_listed(letting: Letting) { claim lettings.has(letting) }
+
 // It's the same whoever the lodger is, so swapping lodgers never leaves a difference to collect.
 pub fn Letting.rent(self) -> Size { @room.rent + @decade }
 
