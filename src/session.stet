@@ -83,6 +83,18 @@ pub fn welcome(game: Game, number: Int) -> Reply {
 }
 
 pub fn respond(edit game: Game, line: Str) -> Reply {
+  // Nothing that's typed undoes a job or loses a receipt.
+  claim every job in old game.history.jobs { game.history.jobs.has(job) }
+  claim every letting in old game.book.receipts { game.book.receipts.has(letting) }
+
+  // Only ending the turn, or a job that isn't refused, changes the game.
+  claim identical(game, old game)
+    or (command.parse(line, old game.history.house) returns request and match request {
+      :work(job) => (old game).refusal(job) is none
+      :end_turn => true
+      else => false
+    })
+
   var reply = Reply {}
   if line.is_blank() { return reply }
   request = command.parse(line, game.history.house) catch mistake {
