@@ -1,6 +1,5 @@
-// Reads a printed report as a player would, and holds it against the facts before and after the
-// job. It uses none of the report's code, nor the list of rewrites, and has its own words on
-// purpose.
+// Reads the game's answers as a player would, and holds them against the facts before and after
+// each job. It has its own words and sums on purpose, and never looks at the list of rewrites.
 import random { Rng }
 import ./deal
 import ./facts { Fact, Subject, Topic }
@@ -395,40 +394,91 @@ fn expect_true_answer(change: Change, collected: [Rent], answer: [Text]) {
   expect entries(printed[rent_from..]) == change.rent_entries(collected)
 }
 
-// Plays at random, imagining each job before trying it. The rents that have been collected are
-// noted here, so that the game's own book isn't trusted.
-fn audit_game(take game: Game, edit rng: Rng) {
-  var collected = List<Rent>()
-  while not game.is_over() {
-    job = random_job(game.history, edit rng)
-    var after = copy game.history
-    _ = after.apply(job)
-    change = Change { job, before: copy game.history, after }
+// The player's own accounts, so that the game's book and purse aren't trusted.
+data Ledger { collected: List<Rent> = [], purse: Int = 10, turn: Int = 1, jobs_left: Int = 3 }
 
-    imagined = session.respond(edit game, "imagine {report.describe(job)}").lines
-    expect_true_answer(change, collected, imagined)
+fn price(job: Job) -> Int {
+  by_decade = match job.work {
+    :repair(:roof | :boiler | :drains) | :evict(_) => [3, 4, 5, 6, 7, 8]
+    :repair(_) => [5, 6, 8, 10, 11, 13]
+    :plant(_) => [2, 2, 3, 4, 4, 5]
+    :lease(_) => [1, 1, 1, 2, 2, 2]
+  }
+
+  by_decade[job.decade]
+}
+
+// Imagines a job, and then tries it. Returns the answer to that.
+fn audit_job(edit game: Game, edit ledger: Ledger, job: Job) -> List<Text> {
+  var after = copy game.history
+  _ = after.apply(job)
+  change = Change { job, before: copy game.history, after }
+
+  typed = report.describe(job)
+  expect_true_answer(change, ledger.collected, session.respond(edit game, "imagine {typed}").lines)
+
+  answer = session.respond(edit game, typed).lines
+  if price(job) > ledger.purse {
+    expect answer[0].starts_with("That costs £{price(job)}, and you have £{ledger.purse}.")
     expect game.history.facts == change.before.facts
+  } else {
+    expect answer[0] == "You {typed}, for £{price(job)}."
+    expect game.history.facts == change.after.facts
+    expect_true_answer(change, ledger.collected, answer)
+    ledger.purse -= price(job)
+    ledger.jobs_left -= 1
+  }
 
+  answer
+}
+
+// Plays at random until the game is won or its turns run out.
+fn audit_game(take game: Game, turns: Int, edit rng: Rng) {
+  var ledger = Ledger {}
+  loop {
     is_ending = rng.chance(0.1)
-    answer = session.respond(edit game, if is_ending { "end" } else { report.describe(job) }).lines
-    is_done = answer[0].starts_with("You ")
-    expect game.history.facts == if is_done { change.after.facts } else { change.before.facts }
-    if is_done { expect_true_answer(change, collected, answer) }
-
-    if answer.first_where(line => line.contains(" is over. ")) is some(line) {
-      due = except(happy_rooms(game.history), collected)
-      expect line.ends_with("collect £{due.sum(rent => pounds(rent))}.")
-      collected.extend(due)
+    answer = if is_ending {
+      session.respond(edit game, "end").lines
+    } else {
+      audit_job(edit game, edit ledger, random_job(game.history, edit rng))
     }
+
+    happy = happy_rooms(game.history)
+    due = except(happy, ledger.collected)
+    var owed = due.sum(rent => pounds(rent))
+    rounds = answer.filter(line => line.contains(" is over. "))
+    if is_ending or ledger.jobs_left == 0 or happy.size == 18 {
+      expect rounds
+        == ["Turn {ledger.turn} is over. You go round the decades, and collect £{owed}."]
+      ledger = Ledger {
+        collected: ledger.collected + due,
+        purse: ledger.purse + owed,
+        turn: ledger.turn + 1,
+      }
+
+      owed = 0
+    } else {
+      expect rounds == []
+    }
+
+    expect game.is_over() == (happy.size == 18 or ledger.turn > turns)
+    if game.is_over() { return }
+
+    jobs = ["1 job", "2 jobs", "3 jobs"][ledger.jobs_left - 1]
+    expect session.respond(edit game, "house").lines.last()
+      == "Turn {ledger.turn} of {turns} | {jobs} left | £{ledger.purse}, and £{owed} due | {happy.size} of 18 happy"
   }
 }
 
-test "so do the answers in a whole game, and their rent book lines are exact" (seed: Int) {
+test "so do the answers in a whole game, and their rent and money are exact" (seed: Int) {
   var rng = random.new(seed)
-  audit_game(Game(tangled_house(edit rng), 12), edit rng)
+  game = Game(tangled_house(edit rng), 12)
+
+  // Now and then, such a house needs nothing doing.
+  if not game.is_won() { audit_game(game, 12, edit rng) }
 }
 
 test "and in a game in a dealt house" (seed: Int) {
   var rng = random.new(seed)
-  audit_game(deal.new_game(seed), edit rng)
+  audit_game(deal.new_game(seed), 7, edit rng)
 }
