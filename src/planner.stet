@@ -15,11 +15,13 @@ pub type Step = work(Job) | end_turn
 pub data Plan { steps: List<Step>, game: Game }
 
 pub fn find_plan(game: Game) -> Plan? {
-  claim if result is some(plan) { plan.game.is_won() }
+  claim if result is some(plan) { plan.game.is_won() and carries_on(plan.game, game) }
 
   // Each round adds a job to every plan, so the turn limit ends the search.
   var plans: List<Plan> = [Plan { steps: [], game }]
   while not plans.is_empty() {
+    invariant every plan in plans { carries_on(plan.game, game) }
+
     if plans.first_where(plan => plan.game.is_won()) is some(winner) { return winner }
 
     var longer = List<Plan>()
@@ -39,9 +41,19 @@ pub fn find_plan(game: Game) -> Plan? {
   none
 }
 
+// Whether the later game is in the same house, and hasn't gone past the last turn.
+pub spec fn carries_on(later: Game, game: Game) -> Bool {
+  later.history.house == game.history.house
+    and later.turn_limit == game.turn_limit
+    and (later.turns_ended < game.turn_limit or later.turns_ended == game.turns_ended)
+}
+
 // Adds the job to the plan, first ending the turn if there's no time or money for it.
 fn extended(take plan: Plan, job: Job) -> Plan? {
   proved require not job.lets_in_stranger(plan.game.history.house)
+  claim if result is some(next) {
+    carries_on(next.game, old plan.game) and next.game.turns_ended < next.game.turn_limit
+  }
 
   if plan.game.refusal(job) is some(:no_jobs_left | :too_dear(_, _)) {
     _ = plan.game.end_turn()
