@@ -44,8 +44,6 @@ fn draw_house(edit rng: Rng) -> House {
 
   var house = House {}, families: List<Family> = copy Family.all[..]
   rng.shuffle(edit families)
-  prove every i in 0..Family.all.size { Int(Family.all[i]) == i }
-  prove Family.all[..].all_distinct(family => family)
   proof permutation_distinct(families, Family.all[..], family => family)
   for room in Room.all {
     invariant has_one_elder_per_family(house.lodgers) and are_unused(families, house.lodgers)
@@ -63,10 +61,7 @@ fn draw_house(edit rng: Rng) -> House {
       is_booked = caller == 0 or (caller > 2 and rng.chance(0.3))
       spec waiting = families
       family = families.pop() else panic("there are more families than callers")
-      prove waiting.has(family)
       prove every each in families { waiting.has(each) and each != family }
-      prove families.all_distinct(each => each)
-      prove every each in house.lodgers { each.family != family and not families.has(each.family) }
       lodger = draw_lodger(
         edit rng,
         family,
@@ -75,8 +70,6 @@ fn draw_house(edit rng: Rng) -> House {
         if is_booked { :booked } else { :applicant },
       )
       house.lodgers.push(lodger)
-      prove has_one_elder_per_family(house.lodgers)
-      prove are_unused(families, house.lodgers)
       if Decade.of(lodger.until + generation) is some(from) and rng.chance(0.7) {
         house.lodgers.push(draw_lodger(edit rng, family, room, from, :granddaughter))
       }

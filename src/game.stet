@@ -163,7 +163,6 @@ pub fn Game.end_turn(edit self) -> Int {
     @book.receipts.has(letting) == ((old @book.receipts).has(letting) or letting.is_happy(@history))
   }
 
-  prove every letting: Letting { lettings.has(letting) } by { is_listed(letting) }
   rent = @book.collect(@history)
   @purse += rent
   @jobs_left = jobs_per_turn
