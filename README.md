@@ -39,19 +39,32 @@ Type one command on each line. In house No. 1, `repair boiler 1930` gives:
 - In that list, a changed mood is put down to a change of lodger, or else to a fact that really
   brings the complaint about or really cures one. Which facts give a lodger which complaint is taken
   from src/rules.stet.
-- No room's rent is collected twice for one decade, and no receipt is ever lost. The purse is your
-  savings plus those receipts, less the jobs that you've done, and is never below zero.
-- You never get more than three jobs a turn, and a refused job changes nothing.
-- An evicted lodger is out of their room from that decade on. A granddaughter only has a room if her
-  grandparent was still in it in their last decade.
+- No room's rent is collected twice for one decade, and no receipt is ever lost. Ending a turn
+  collects from every happy room that has no receipt, and from no other. The purse is your savings
+  plus those receipts, less the jobs that you've done, and is never below zero.
+- The three lists behind a report's "Rent book" lines have just the rents that the job makes due,
+  that it stops being due, and that it would make due if they hadn't been collected.
+- You never get more than three jobs a turn. Only ending a turn, or a job that isn't refused,
+  changes the game, and nothing that you type undoes a job.
+- You've won just when every room is happy in every decade.
+- An evicted lodger is out of their room from that decade on. In any game, once you've evicted a
+  lodger, no granddaughter of their family has any room in any decade.
+
+The proofs stop before anything is put into words, and say nothing of a game that panics. They take
+the rules in src/rules.stet as given, and the prices, the rents and which facts a job bears on.
+Those about a game's money and its granddaughters don't cover a job that's only imagined.
 
 ## What's only tested or checked
-- That the rules tell the right story. They're compared with a plain model in random games, which
-  also check from end to end that an evicted lodger's granddaughter never moves in.
-- That the cause named for anything but a mood is the one that tipped the balance, and that the
-  printed report loses no rewrite or cause.
+- That the rules tell the right story, and so that a granddaughter does come when she should.
+  They're compared with a plain model in random games.
+- That the printed report is true. In random games, its lines are read back and compared with the
+  facts before and after each job, whether it's done or imagined. Every change has to be told, and
+  nothing else, and each cause has to bring its news about by a plain account of the rules.
 - That the printed report words a cure as a cure, and a complaint as a complaint. In random games,
   each line about a mood is compared with a plain account of what stood in the lodger's way.
+- The printed "Rent book" lines, prices, rent rounds and status line, and that the third job ends
+  the turn. In random games, they're compared with accounts that the test keeps for itself.
 - Which jobs are refused, the reading of commands, and all else that's printed.
 - That a house can be won is checked each time one is dealt, by playing it to a win in five turns.
-  A hint comes from the same search, which can miss a win.
+  It's proved that you get the house that passed, but only tested that the search for one ends.
+  A hint comes from the same planner, which can miss a win.

@@ -16,7 +16,7 @@ const spare_turns = 2
 const fewest_jobs = 13
 
 pub fn new_game(number: Int) -> Game {
-  // The very house that's dealt has been played to a win, in fewer turns than the player gets.
+  // The very house that's dealt has been played to a win, within the turns that the player gets.
   claim result == Game(result.history.house, result.turn_limit) and result.turn_limit >= par
   claim find_plan(Game(result.history.house, par)) is some(plan)
     and plan.game.is_won()
