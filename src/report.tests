@@ -212,6 +212,40 @@ test "a granddaughter's absence isn't blamed on the mood of whoever replaced her
   ]
 }
 
+// Ada's granddaughter would be next in line for the attic in the 1960s, but Hugo stays on in it.
+test "a lodger's leaving isn't blamed on the grandparent of someone who never had the room" {
+  house = House {
+    lodgers: [Lodger { ..ada, trade: :painter }, tess, booked(:vane, :painter, :attic, 3, 4)],
+  }
+
+  expect said_of("The attic", house, [Job { decade: 0, work: :plant(:poplar) }]) == [
+    "1960s The attic stands empty without Hugo, "
+      + "because Hugo is robbed of light by the poplar in the 1950s.",
+  ]
+}
+
+test "nor on the mood of whoever had replaced them" {
+  house = House { lodgers: [ada, tess, booked(:abara, :baker, :attic, 4, 5)] }
+  expect said_of("The attic", house, [Job { decade: 1, work: :evict(ada) }]) == [
+    "1930s The attic stands empty without Ada, because of your eviction.",
+    "1970s The attic stands empty without Tess, "
+      + "because Moses has the attic in place of Tess in the 1960s.",
+  ]
+}
+
+test "a lease that an eviction cancels is put down to the eviction" {
+  vicar = Lodger { ..ada, trade: :vicar, from: 1, until: 3 }
+  beekeeper = booked(:webb, :beekeeper, :attic, 2, 3)
+  house = House { lodgers: [vicar, beekeeper], mishaps: [Mishap { decade: 1, part: :boiler }] }
+  jobs = [
+    Job { decade: 3, work: :lease(vicar) },
+    Job { decade: 0, work: :plant(:roses) },
+    Job { decade: 1, work: :evict(vicar) },
+  ]
+  expect said_of("The attic", house, jobs)
+    == ["1950s The attic stands empty without Ada, because of your eviction."]
+}
+
 // All that gives a room's lodger this complaint, in a plain telling that doesn't use the rules.
 fn grounds(history: History, decade: Decade, room: Room, want: Want) -> List<Subject> {
   if want is :quiet {
