@@ -196,31 +196,26 @@ fn habit_only_in(one: History, other: History, decade: Int, habit: Habit) -> Lis
   if with_habit(other, decade, habit).is_empty() { with_habit(one, decade, habit) } else { [] }
 }
 
-// All that would account for a change of lodger: the state of the room, or a claim to it that's
-// been gained or lost.
+// All that would account for a change of lodger: the state of the room, the claim that's lost by
+// whoever has gone, or the one that's gained by whoever has come. Nobody else's claim does.
 fn Change.lodger_grounds(self, decade: Decade, room: Room) -> List<Ground> {
   (gone, come) = (@before.lodger(decade, room), @after.lodger(decade, room))
   var found = List<Ground>()
   if gone is none { found.extend(@having(decade, :part(room.fabric), :sound)) }
   if come is none { found.extend(@having(decade, :part(room.fabric), :broken)) }
 
-  // Anyone's lost claim can leave the room empty, or leave it to another. But news that someone
-  // never moves in is about that person, so only their own claim accounts for it.
-  is_personal = come is none and gone?.from == decade
   for then in 0..decade {
     is_same_lodger = @before.lodger(then, room) == @after.lodger(then, room)
     if successor(@before, then, room, decade) is some(next)
-        and @before.fact(then, :mood(room)) is :happy
-        and next != come
-        and (next == gone or not is_personal) {
+        and next == gone
+        and @before.fact(then, :mood(room)) is :happy {
       found.push((then, if is_same_lodger { :mood(room) } else { :lodger(room) }))
     }
 
-    next = successor(@after, then, room, decade) else continue
-    if @after.fact(then, :mood(room)) is :happy {
-      if next == come { found.extend([(then, :lodger(room)), (then, :mood(room))]) }
-    } else if next != come and (next == gone or not is_personal) {
-      found.push((then, :mood(room)))
+    if successor(@after, then, room, decade) is some(next)
+        and next == come
+        and @after.fact(then, :mood(room)) is :happy {
+      found.extend([(then, :lodger(room)), (then, :mood(room))])
     }
   }
 
