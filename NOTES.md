@@ -38,8 +38,7 @@ None.
   the old one is cured too.
 - When one lodger replaces another, the newcomer's mood comes with the news of their coming. It only
   gets a line of its own for a cause that matters to the newcomer.
-- When a granddaughter "never moves in", the cause is her own eviction, her room, or what became of
-  her own grandparent. Other news of a room may be put down to a third person who'd have had it:
-  "The attic stands empty without Dawn, because Moses is short of apples", if Moses had replaced
-  her.
+- When a lodger comes or goes, the cause is your job, the state of the room, or the earlier stay of
+  someone that the line names, or of their grandparent. It's never a third person who'd have been
+  next in line.
 - Games aren't saved. The same house number and commands always give the same game.

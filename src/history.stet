@@ -119,7 +119,7 @@ pub fn History.apply(edit self, job: Job) -> List<Rewrite> {
 
   replay(@house, @jobs, edit @facts, first_place(job.decade))
 
-  rewrites(@house, @jobs, facts_before, @facts)
+  rewrites(@house, @jobs, job, facts_before, @facts)
 }
 
 pub spec fn lists_every_change(rewrites: [Rewrite], before: [Fact], after: [Fact]) -> Bool {
@@ -222,13 +222,15 @@ spec fn is_cause(
   }
 }
 
-fn rewrites(house: House, jobs: [Job], before: [Fact], after: [Fact]) -> List<Rewrite> {
+// `job` is the last of `jobs`, and the one that has turned `before` into `after`.
+fn rewrites(house: House, jobs: [Job], job: Job, before: [Fact], after: [Fact]) -> List<Rewrite> {
   proved require before.size == topic_count and after.size == topic_count
   proved require moods_follow_wants(before, topic_count) and moods_follow_wants(after, topic_count)
   claim every rewrite in result { has_true_mood_cause(rewrite, before, after) }
   claim lists_every_change(result, before, after)
   claim every rewrite in result {
     is_cause(rewrite.cause, house, jobs, before, after, rewrite.place)
+      or (rewrite.cause is :job and job.touches(topic_at(rewrite.place)))
   }
 
   var found = List<Rewrite>()
@@ -237,7 +239,8 @@ fn rewrites(house: House, jobs: [Job], before: [Fact], after: [Fact]) -> List<Re
     tipped = find_cause(house, jobs, before, after, place)
     cause = match topic_at(place) {
       Topic { decade, subject: :mood(room) } => mood_cause(tipped, before, after, decade, room)
-      Topic { decade, subject: :lodger(room) } => lodger_cause(tipped, before, after, decade, room)
+      Topic { decade, subject: :lodger(room) } =>
+        lodger_cause(job, tipped, before, after, decade, room)
       else => tipped
     }
 
@@ -270,29 +273,64 @@ fn find_cause(house: House, jobs: [Job], before: [Fact], after: [Fact], place: P
   cause
 }
 
-// When a grandparent is replaced, the newcomer's mood may be what tips the room over to empty, by
-// keeping their own granddaughter away. That isn't why the one who used to come no longer does.
-fn lodger_cause(tipped: Cause, before: [Fact], after: [Fact], decade: Decade, room: Room) -> Cause {
+// What tips a room over may only concern a third person, who'd have been next in line for it. That
+// isn't why one lodger has gone, or why another has come.
+fn lodger_cause(
+  job: Job,
+  tipped: Cause,
+  before: [Fact],
+  after: [Fact],
+  decade: Decade,
+  room: Room,
+) -> Cause {
   proved require before.size == topic_count and after.size == topic_count
-  claim result == tipped
-    or (result is :rewrite(source)
-      and is_changed_source(
-        source,
-        Topic { decade, subject: :lodger(room) }.place(),
-        before,
-        after,
-      ))
-
-  place = Topic { decade, subject: :lodger(room) }.place()
-  (:home_of(heir), :nothing) = (before[place], after[place]) else return tipped
-  elders_decade = Decade.of(decade - generation) else return tipped
-  tenancy = Topic { decade: elders_decade, subject: :lodger(room) }.place()
-  mood = Topic { decade: elders_decade, subject: :mood(room) }.place()
-  if heir.from == decade and tipped == :rewrite(mood) and before[tenancy] != after[tenancy] {
-    return :rewrite(tenancy)
+  claim result == tipped or match result {
+    :job => job.touches(Topic { decade, subject: :lodger(room) })
+    :rewrite(source) =>
+      is_changed_source(source, Topic { decade, subject: :lodger(room) }.place(), before, after)
   }
 
-  tipped
+  :rewrite(tipper) = tipped else return tipped
+  topic = Topic { decade, subject: :lodger(room) }
+  grounds = lodger_grounds(before, after, decade, room)
+  if grounds.has(tipper) { return tipped }
+  if before[topic.place()] is :home_of(gone) and job.work == :evict(gone) and job.touches(topic) {
+    return :job
+  }
+
+  reason = sources(topic).first_where(place => grounds.has(place) and before[place] != after[place])
+  :rewrite(reason else panic("a lodger only comes or goes if the room or their own claim changes"))
+}
+
+// The facts whose change would account for a change of lodger: the state of the room, the claim of
+// whoever has gone, and the claim of whoever has come.
+fn lodger_grounds(before: [Fact], after: [Fact], decade: Decade, room: Room) -> List<Place> {
+  proved require before.size == topic_count and after.size == topic_count
+
+  var grounds: List<Place> = [Topic { decade, subject: :part(room.fabric) }.place()]
+  if happy_stay_behind(before, decade, room) is some((tenancy, mood)) {
+    // If that stay has been written out, the mood is now somebody else's.
+    grounds.push(if before[tenancy] == after[tenancy] { mood } else { tenancy })
+  }
+
+  if happy_stay_behind(after, decade, room) is some((tenancy, mood)) {
+    grounds.extend([tenancy, mood])
+  }
+
+  grounds
+}
+
+// The earlier tenancy and mood that give a room's lodger a claim to it: their own, if they're
+// staying on, or else their grandparent's.
+fn happy_stay_behind(facts: [Fact], decade: Decade, room: Room) -> (Place, Place)? {
+  proved require facts.size == topic_count
+
+  :home_of(lodger) = facts[Topic { decade, subject: :lodger(room) }.place()] else return none
+  then = try Decade.of(decade - if lodger.from < decade { 1 } else { generation })
+  tenancy = Topic { decade: then, subject: :lodger(room) }.place()
+  mood = Topic { decade: then, subject: :mood(room) }.place()
+  (:home_of(earlier), :happy) = (facts[tenancy], facts[mood]) else return none
+  if earlier == lodger or lodger.is_granddaughter_of(earlier) { (tenancy, mood) } else { none }
 }
 
 // What tips a mood over may not be the reason for it. It may only have uncovered a complaint that
