@@ -35,6 +35,13 @@ test "a decade shows who's here, who's asking, what's wrong and what it costs" {
     """
 }
 
+test "an eviction doesn't show in an earlier decade" {
+  var history = small_history()
+  _ = history.apply(Job { decade: 1, work: :evict(ada) })
+  expect decade_in_full(history, 0)[2]
+    == "    here Ada Pike, old sailor, 1920s-30s: wants warmth, booked, has an heir"
+}
+
 test "the list of people shows family ties and evictions" {
   var history = small_history()
   _ = history.apply(Job { decade: 1, work: :evict(ada) })
