@@ -3,12 +3,12 @@
 import random { Rng }
 import ./deal
 import ./facts { Fact, Subject, Topic }
-import ./fixtures { entries, random_job }
+import ./fixtures { entries, random_job, tangled_house }
 import ./game { Game }
 import ./history { History }
-import ./house { Decade, House, Lodger, Mishap, Part, Plant, Room }
+import ./house { Decade, Lodger, Mishap, Part, Plant, Room }
 import ./jobs { Job }
-import ./people { Family, Habit, Trade }
+import ./people { Habit }
 import ./report
 import ./session
 
@@ -300,37 +300,6 @@ fn expect_true_report(change: Change, lines: [Text]) {
       topic.subject is :mood(room) and changed.has(Topic { ..topic, subject: :lodger(room) })
     expect times == 1 or (times == 0 and is_in_lodger_news)
   }
-}
-
-// Its people overlap, have heirs, and often share a few trades, so one job reaches far.
-fn tangled_house(edit rng: Rng) -> House {
-  var house = House {}, trades: List<Trade> = copy Trade.all[..]
-  rng.shuffle(edit trades)
-  trades.truncate(rng.between(3, trades.size))
-  for index, family in Family.all {
-    from = rng.below(6)
-    elder = Lodger {
-      family,
-      trade: trades[rng.below(trades.size)],
-      room: Room.all[index % 3],
-      from,
-      until: min(from + rng.below(3), 5),
-      arrival: if rng.chance(0.6) { :booked } else { :applicant },
-    }
-
-    if Decade.of(elder.until + 3) is some(later) {
-      trade = trades[rng.below(trades.size)]
-      house.lodgers.push(Lodger { ..elder, trade, from: later, until: 5, arrival: :granddaughter })
-    }
-
-    house.lodgers.push(elder)
-  }
-
-  for _ in 0..rng.below(7) {
-    house.mishaps.push(Mishap { decade: rng.below(6), part: Room.all[rng.below(3)].fixture })
-  }
-
-  house
 }
 
 test "a printed report tells just what changed, and truly why, in a tangled house" (seed: Int) {

@@ -3,8 +3,9 @@ import random
 import ./facts { Fact, Subject, Topic }
 import ./game { obstacle }
 import ./history { Cause, History, Rewrite }
-import ./house { Decade, Lodger, Part, Plant, Room, decade_count }
+import ./house { Decade, House, Lodger, Mishap, Part, Plant, Room, decade_count }
 import ./jobs { Job, Work }
+import ./people { Family, Trade }
 
 // She has the attic from the start.
 pub const ada = Lodger {
@@ -60,6 +61,37 @@ pub fn cause_of(changes: [Rewrite], decade: Decade, subject: Subject) -> Cause? 
 
 pub fn because(decade: Decade, subject: Subject) -> Cause {
   :rewrite(Topic { decade, subject }.place())
+}
+
+// Its people overlap, have heirs, and often share a few trades, so one job reaches far.
+pub fn tangled_house(edit rng: random.Rng) -> House {
+  var house = House {}, trades: List<Trade> = copy Trade.all[..]
+  rng.shuffle(edit trades)
+  trades.truncate(rng.between(3, trades.size))
+  for index, family in Family.all {
+    from = rng.below(6)
+    elder = Lodger {
+      family,
+      trade: trades[rng.below(trades.size)],
+      room: Room.all[index % 3],
+      from,
+      until: min(from + rng.below(3), 5),
+      arrival: if rng.chance(0.6) { :booked } else { :applicant },
+    }
+
+    if Decade.of(elder.until + 3) is some(later) {
+      trade = trades[rng.below(trades.size)]
+      house.lodgers.push(Lodger { ..elder, trade, from: later, until: 5, arrival: :granddaughter })
+    }
+
+    house.lodgers.push(elder)
+  }
+
+  for _ in 0..rng.below(7) {
+    house.mishaps.push(Mishap { decade: rng.below(6), part: Room.all[rng.below(3)].fixture })
+  }
+
+  house
 }
 
 // Any job that makes sense as history stands, with each kind of work about as likely as another.

@@ -1,4 +1,5 @@
-import ./fixtures { ada, cecil, edith, tess }
+import random
+import ./fixtures { ada, cecil, edith, random_job, tangled_house, tess }
 import ./house { House, Mishap }
 
 fn small_history() -> History {
@@ -40,6 +41,21 @@ test "an eviction doesn't show in an earlier decade" {
   _ = history.apply(Job { decade: 1, work: :evict(ada) })
   expect decade_in_full(history, 0)[2]
     == "    here Ada Pike, old sailor, 1920s-30s: wants warmth, booked, has an heir"
+}
+
+// All that the player can see of one decade. A table's columns may widen for another row's sake.
+fn sights(history: History, decade: Decade) -> List<Text> {
+  decade_in_full(history, decade) + [overview(history)[decade + 1].words().list().join(" ")]
+}
+
+test "no job changes how an earlier decade looks" (seed: Int) {
+  var rng = random.new(seed), history = History(tangled_house(edit rng))
+  for _ in 0..21 {
+    before = copy history
+    job = random_job(history, edit rng)
+    _ = history.apply(job)
+    for decade in 0..job.decade { expect sights(history, decade) == sights(before, decade) }
+  }
 }
 
 test "the list of people shows family ties and evictions" {
