@@ -2,7 +2,7 @@
 import unicode
 import ./game { Game, happy_count, obstacle }
 import ./history { History }
-import ./house { Decade, Lodger, Part, Plant, Room, decade_count }
+import ./house { Decade, House, Lodger, Part, Plant, Room, decade_count }
 import ./jobs { Job, Work }
 import ./rent { Letting, lettings }
 import ./report
@@ -81,12 +81,19 @@ pub fn people(history: History) -> List<Text> {
     for lodger in history.house.lodgers
         .filter(each => each.room == room)
         .sorted_by(each => each.from) {
+      // There isn't room on the line for an eviction as well as a booking and an heir.
+      remarks = if history.is_evicted(lodger, lodger.until) {
+        habit_note(lodger) + ["evicted"]
+      } else {
+        notes(history.house, lodger)
+      }
+
       rows.push([
         first_name(lodger),
         lodger.trade.title,
         span(lodger.from, lodger.until),
         lodger.trade.want.wish,
-        notes(history, lodger).join(", "),
+        remarks.join(", "),
       ])
     }
   }
@@ -94,22 +101,20 @@ pub fn people(history: History) -> List<Text> {
   columns(rows)
 }
 
-fn notes(history: History, lodger: Lodger) -> List<Text> {
-  var found = List<Text>()
-  if lodger.trade.habit is not :harmless { found.push(lodger.trade.habit.name) }
+fn habit_note(lodger: Lodger) -> List<Text> {
+  if lodger.trade.habit is :harmless { [] } else { [lodger.trade.habit.name] }
+}
 
-  // An eviction cancels a booking, and no heir will come.
-  if history.is_evicted(lodger, lodger.until) { return found + ["evicted"] }
-
+// What's true of a lodger in any decade, whatever the player does.
+fn notes(house: House, lodger: Lodger) -> List<Text> {
+  var found = habit_note(lodger)
   match lodger.arrival {
     :booked => found.push("booked")
     :granddaughter => found.push("{lodger.family.first_name}'s heir")
     :applicant => {}
   }
 
-  if history.house.lodgers.any(each => each.is_granddaughter_of(lodger)) {
-    found.push("has an heir")
-  }
+  if house.lodgers.any(each => each.is_granddaughter_of(lodger)) { found.push("has an heir") }
 
   found
 }
@@ -120,13 +125,13 @@ pub fn decade_in_full(history: History, decade: Decade) -> List<Text> {
   for room in Room.all {
     lines.extend(paragraph(room_in_full(history, decade, room), capitalized(room.name).pad_end(9)))
     if history.lodger(decade, room) is some(lodger) {
-      lines.extend(paragraph(profile(history, lodger), "    here "))
+      lines.extend(paragraph(profile(history.house, lodger), "    here "))
     }
 
     for lodger in history.house.lodgers.filter(
       each => each.room == room and is_asking(history, decade, each)
     ) {
-      lines.extend(paragraph(profile(history, lodger), "  asking "))
+      lines.extend(paragraph(profile(history.house, lodger), "  asking "))
     }
   }
 
@@ -160,8 +165,8 @@ fn room_in_full(history: History, decade: Decade, room: Room) -> Text {
   text
 }
 
-fn profile(history: History, lodger: Lodger) -> Text {
-  details = ["wants {lodger.trade.want.wish}"] + notes(history, lodger)
+fn profile(house: House, lodger: Lodger) -> Text {
+  details = ["wants {lodger.trade.want.wish}"] + notes(house, lodger)
   "{first_name(lodger)} {lodger.family.surname}, {lodger.trade.title}, {span(lodger.from, lodger.until)}: {details.join(", ")}"
 }
 
