@@ -13,6 +13,11 @@ test "every job can be typed as the game words it" (decade: Decade, part: Part, 
   expect read(report.describe(job)) == :work(job)
 }
 
+test "a job isn't done in another room than the one that's named" {
+  line = each("repair attic floor 1940", "lease the cellar to Ada in 1930")
+  expect read(line) fails _
+}
+
 test "a decade has to be one of the six" {
   when = each("", "1910", "1980", "1935", "2020", "0", "-30", "1930 1940", "99999999999999999990")
   expect read("plant roses {when}") fails :which_decade
