@@ -1,4 +1,5 @@
 import ./fixtures { ada, tess }
+import ./house { Room }
 import ./report
 
 fn read(line: Str) -> Command { parse(line, House { lodgers: [ada, tess] }) }
@@ -16,6 +17,28 @@ test "every job can be typed as the game words it" (decade: Decade, part: Part, 
 test "a job isn't done in another room than the one that's named" {
   line = each("repair attic floor 1940", "lease the cellar to Ada in 1930")
   expect read(line) fails _
+}
+
+test "wherever a line names a room, the job is refused if it's somewhere else" {
+  (part, plant, room) = (each(Part.all), each(Plant.all), each(Room.all))
+  work = each(Work.repair(part), :plant(plant), :lease(ada), :evict(tess))
+  job = Job { decade: 1, work }
+  is_elsewhere = match work {
+    :plant(_) => true
+    :evict(lodger) => lodger.room != room
+    else => Room.all.any(other => other != room and report.describe(job).contains(other.name))
+  }
+
+  words = report.describe(job).words().list()
+  for at in 0..=words.size {
+    line = "{words[..at].join(" ")} {room.name} {words[at..].join(" ")}"
+    if is_elsewhere {
+      expect read(line) fails _
+      expect read("imagine {line}") fails _
+    } else {
+      expect read(line) == :work(job) and read("imagine {line}") == :imagine(job)
+    }
+  }
 }
 
 test "a decade has to be one of the six" {
