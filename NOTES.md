@@ -24,6 +24,8 @@ None.
 - You lose if the turns run out before every room is happy.
 - The third job ends the turn, and so does the job that wins. Unused jobs aren't carried over.
 - A job can't be undone. It stands even if an earlier change makes it pointless.
+- A job needn't name its room, but is refused if it names the wrong one, as in `repair attic floor`.
+  Any room will do for the roof, the boiler and the drains, and none for a planting.
 - Each person only ever takes one particular room, and it has to be empty and fit to be leased.
 - If several people have a claim to a room, your lease comes first, then whoever is staying on, then
   a granddaughter, and then someone who's booked.

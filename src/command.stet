@@ -1,5 +1,5 @@
 // Reads what the player types.
-import ./house { Decade, House, Lodger, Part, Plant }
+import ./house { Decade, House, Lodger, Part, Plant, Room }
 import ./jobs { Job, Work }
 import ./words { first_name }
 
@@ -22,32 +22,34 @@ pub table Mistake | message: Str {
   which_plant     | "Plant roses, an apple or a poplar: plant apple 1930"
   which_lodger    | "Give the first name of someone who comes to this house, and a decade."
   which_decade    | "End with a decade, from 1920 to 1970."
+  wrong_room      | "That job isn't in that room. Type help for the jobs, or people for the rooms."
 }
 
 // These let "repair the roof in the 1920s" mean "repair roof 1920".
-const fillers: List<Text> = ["the", "a", "an", "in", "to", "tree", "attic", "parlour", "cellar"]
+const fillers: List<Text> = ["the", "a", "an", "in", "to", "tree"]
 
 pub fn parse(line: Str, house: House) -> Command {
   claim if succeeds and result is :work(job) { not job.lets_in_stranger(house) }
 
   lower = line.lower_ascii()
-  words = lower.words().filter(word => not fillers.has(word))
+  rooms = lower.words().filter_map(word => Room.from_name(word))
+  words = lower.words().filter(word => not fillers.has(word) and Room.from_name(word) is none)
   match words {
     ["end"] | ["end", "turn"] => :end_turn
     ["house"] | ["look"] => :house
     ["look", when] | ["look", "at", when] => :look(parse_decade(when))
-    ["imagine", ..] => :imagine(parse_job(words[1..], house))
+    ["imagine", ..] => :imagine(parse_job(words[1..], rooms, house))
     ["hint"] => :hint
     ["people"] => :people
     ["book"] | ["rent"] | ["rent", "book"] => :book
     ["rules"] => :rules
     ["help"] | ["?"] => :help
     ["quit"] => :quit
-    else => :work(parse_job(words, house))
+    else => :work(parse_job(words, rooms, house))
   }
 }
 
-fn parse_job(words: [Str], house: House) -> Job {
+fn parse_job(words: [Str], rooms: [Room], house: House) -> Job {
   verb = words.first() else fail Mistake.unknown_command
   noun = words.get(1) else ""
   work: Work = match verb {
@@ -58,8 +60,18 @@ fn parse_job(words: [Str], house: House) -> Job {
     else => fail Mistake.unknown_command
   }
 
+  if not rooms.all(room => is_in(work, room)) { fail Mistake.wrong_room }
   [_, _, when] = words else fail Mistake.which_decade
   Job { decade: parse_decade(when), work }
+}
+
+// There's only one roof, one boiler and one set of drains, so any room will do for those.
+fn is_in(work: Work, room: Room) -> Bool {
+  match work {
+    :repair(part) => (part.fabric_of() else room) == room
+    :plant(_) => false
+    :lease(lodger) | :evict(lodger) => lodger.room == room
+  }
 }
 
 fn find_lodger(name: Str, house: House) -> Lodger {

@@ -1,5 +1,4 @@
 import ./fixtures { ada, tess }
-import ./house { Room }
 import ./report
 
 fn read(line: Str) -> Command { parse(line, House { lodgers: [ada, tess] }) }
@@ -16,7 +15,7 @@ test "every job can be typed as the game words it" (decade: Decade, part: Part, 
 
 test "a job isn't done in another room than the one that's named" {
   line = each("repair attic floor 1940", "lease the cellar to Ada in 1930")
-  expect read(line) fails _
+  expect read(line) fails :wrong_room
 }
 
 test "wherever a line names a room, the job is refused if it's somewhere else" {
@@ -33,8 +32,8 @@ test "wherever a line names a room, the job is refused if it's somewhere else" {
   for at in 0..=words.size {
     line = "{words[..at].join(" ")} {room.name} {words[at..].join(" ")}"
     if is_elsewhere {
-      expect read(line) fails _
-      expect read("imagine {line}") fails _
+      expect read(line) fails :wrong_room
+      expect read("imagine {line}") fails :wrong_room
     } else {
       expect read(line) == :work(job) and read("imagine {line}") == :imagine(job)
     }
