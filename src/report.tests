@@ -246,6 +246,18 @@ test "a lease that an eviction cancels is put down to the eviction" {
     == ["1950s The attic stands empty without Ada, because of your eviction."]
 }
 
+test "a lodger who still comes later isn't said never to move in" {
+  bridie = booked(:dunne, :clerk, :cellar, 4, 5)
+  jobs = [
+    Job { decade: 5, work: :repair(:floor) },
+    Job { decade: 5, work: :lease(bridie) },
+    Job { decade: 0, work: :plant(:poplar) },
+  ]
+  expect said_of("The cellar stands", House { lodgers: [bridie] }, jobs) == [
+    "1960s The cellar stands empty without Bridie, because the cellar floor is rotten in the 1960s.",
+  ]
+}
+
 // All that gives a room's lodger this complaint, in a plain telling that doesn't use the rules.
 fn grounds(history: History, decade: Decade, room: Room, want: Want) -> List<Subject> {
   if want is :quiet {
