@@ -3,7 +3,7 @@
 import random { Rng }
 import ./deal
 import ./facts { Fact, Subject, Topic }
-import ./fixtures { entries, random_job, tangled_house }
+import ./fixtures { entries, random_job, stay_of, tangled_house }
 import ./game { Game }
 import ./history { History }
 import ./house { Decade, Lodger, Mishap, Part, Plant, Room }
@@ -81,7 +81,7 @@ fn Change.news(self, topic: Topic) -> Text {
     (:lodger(room), _, :home_of(come)) if decade > 0 and @after.lodger(decade - 1, room) == come =>
       "{name(come)} stays on in the {room.name}"
     (:lodger(room), _, :home_of(come)) => "{full_name(come)} moves into the {room.name}"
-    (:lodger(room), :home_of(gone), _) if gone.from == decade =>
+    (:lodger(room), :home_of(gone), _) if gone.from == decade and stay_of(@after, gone) == [] =>
       "{full_name(gone)} never moves into the {room.name}"
     (:lodger(room), :home_of(gone), _) => "the {room.name} stands empty without {name(gone)}"
     (:mood(room), _, mood) => match @after.lodger(decade, room) {
@@ -302,8 +302,7 @@ fn expect_true_report(change: Change, lines: [Text]) {
   }
 }
 
-test "a printed report tells just what changed, and truly why, in a tangled house" (seed: Int) {
-  var rng = random.new(seed), history = History(tangled_house(edit rng))
+fn audit_reports(take history: History, edit rng: Rng) {
   for _ in 0..40 {
     job = random_job(history, edit rng)
     var after = copy history
@@ -313,6 +312,29 @@ test "a printed report tells just what changed, and truly why, in a tangled hous
     // Half of the jobs are only imagined, so that the house keeps its troubles.
     if rng.chance(0.5) { history = after }
   }
+}
+
+test "a printed report tells just what changed, and truly why, in a tangled house" (seed: Int) {
+  var rng = random.new(seed)
+  history = History(tangled_house(edit rng))
+  audit_reports(history, edit rng)
+}
+
+// A player who works from the last decade backwards leaves these behind, but random jobs seldom do.
+test "and where leases and repairs are waiting in later decades" (seed: Int) {
+  var rng = random.new(seed), history = History(tangled_house(edit rng))
+  for decade in 1..6 {
+    for room in Room.all {
+      callers =
+        history.house.lodgers.filter(each => each.room == room and each.from < decade <= each.until)
+      lodger = rng.choice(callers) else continue
+      if lodger.arrival is :granddaughter or rng.chance(0.5) { continue }
+      _ = history.apply(Job { decade, work: :repair(room.fabric) })
+      _ = history.apply(Job { decade, work: :lease(lodger) })
+    }
+  }
+
+  audit_reports(history, edit rng)
 }
 
 // A room in a decade.
