@@ -66,7 +66,7 @@ fn lodger_news(history: History, decade: Decade, room: Room, before: Fact) -> Te
   }
 
   :home_of(lodger) = before else panic("a room that has become empty had a lodger")
-  if decade > lodger.from {
+  if decade > lodger.from or history.facts.has(:home_of(lodger)) {
     return "the {room.name} stands empty without {first_name(lodger)}"
   }
 
