@@ -58,6 +58,13 @@ test "no job changes how an earlier decade looks" (seed: Int) {
   }
 }
 
+test "a tree is in the garden in the decade that it's planted" {
+  var history = small_history()
+  _ = history.apply(Job { decade: 0, work: :plant(:apple) })
+  expect decade_in_full(history, 0).filter(line => line.starts_with("Garden"))
+    == ["Garden   A young apple tree."]
+}
+
 test "the list of people shows family ties and evictions" {
   var history = small_history()
   _ = history.apply(Job { decade: 1, work: :evict(ada) })
