@@ -65,6 +65,37 @@ test "a tree is in the garden in the decade that it's planted" {
     == ["Garden   A young apple tree."]
 }
 
+test "a decade in full shows its lodgers, its damage and its garden as they are" (seed: Int) {
+  var rng = random.new(seed), history = History(tangled_house(edit rng))
+  for _ in 0..21 {
+    _ = history.apply(random_job(history, edit rng))
+    decade = rng.below(6)
+    lines = decade_in_full(history, decade)
+    expect lines.all(line => line.char_count() < 80)
+
+    text = lines.join(" ").words().list().join(" ")
+    for lodger in history.house.lodgers {
+      is_here = history.lodger(decade, lodger.room) == lodger
+      expect text.contains("here {first_name(lodger)} {lodger.family.surname},") == is_here
+    }
+
+    for part in Part.all {
+      is_broken = history.fact(decade, :part(part)) is :broken
+      expect text.contains(capitalized(report.part_news(part, true))) == is_broken
+    }
+
+    (_, some(rest)) = text.cut_text(" Garden ") else panic("there's no garden")
+    shown = rest.cut('.').0.lower_ascii()
+    plants = Plant.all.filter(plant => {
+      history.fact(decade, :plant(plant)) is :growing
+        or history.jobs.has(Job { decade, work: :plant(plant) })
+    })
+
+    expect Plant.all.filter(plant => shown.contains(plant.name)) == plants
+    expect (shown == "nothing but grass") == plants.is_empty()
+  }
+}
+
 test "the list of people shows family ties and evictions" {
   var history = small_history()
   _ = history.apply(Job { decade: 1, work: :evict(ada) })
