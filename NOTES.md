@@ -43,4 +43,6 @@ None.
 - When a lodger comes or goes, the cause is your job, the state of the room, or the earlier stay of
   someone that the line names, or of their grandparent. It's never a third person who'd have been
   next in line.
+- `look` shows a tree as young in the decade that it's planted. `house` only lists plants that are
+  at their best.
 - Games aren't saved. The same house number and commands always give the same game.

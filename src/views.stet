@@ -135,10 +135,7 @@ pub fn decade_in_full(history: History, decade: Decade) -> List<Text> {
     }
   }
 
-  plants = garden(history, decade).map(plant => plant.title).join(", ")
-  lines.push(
-    "Garden   {if plants.is_empty() { "Nothing but grass" } else { capitalized(plants) }}."
-  )
+  lines.extend(paragraph(garden_in_full(history, decade), "Garden   "))
   for mishap in history.house.mishaps.filter(each => each.decade == decade) {
     lines.push("Luck     {mishap_news(mishap.part)}")
   }
@@ -163,6 +160,15 @@ fn room_in_full(history: History, decade: Decade, room: Room) -> Text {
   }
 
   text
+}
+
+fn garden_in_full(history: History, decade: Decade) -> Text {
+  saplings = Plant.all.filter(
+    plant => plant.first_age > 0 and history.fact(decade, :planting(plant)) is :growing
+  )
+  plants = garden(history, decade).map(plant => Text(plant.title))
+    + saplings.map(plant => "a young {plant.name} tree")
+  if plants.is_empty() { "Nothing but grass." } else { capitalized(plants.join(", ")) + "." }
 }
 
 fn profile(house: House, lodger: Lodger) -> Text {
