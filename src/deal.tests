@@ -25,16 +25,3 @@ test "a house has at most one elder and one granddaughter from each family" (see
     expect lodgers.any(elder => heir.is_granddaughter_of(elder))
   }
 }
-
-// The rules and their model both give a room to the first newcomer on the list, so it's only this
-// order that puts a granddaughter before someone who's booked.
-test "a granddaughter is listed before anyone who's booked for her room and decade" (seed: Int) {
-  var rng = random.new(seed)
-  lodgers = draw_house(edit rng).lodgers
-  for index, heir in lodgers {
-    if heir.arrival is not :granddaughter { continue }
-    expect not lodgers[..index].any(
-      each => each.arrival is :booked and each.room == heir.room and each.from == heir.from
-    )
-  }
-}

@@ -60,10 +60,10 @@ fn callers(house: House, done: [Job], past: [Scene]) -> List<Lodger> {
       elder.family == lodger.family and elder.until == now - 3 and elder.arrival != :granddaughter
     })
 
-    comes = lodger.arrival == :booked or (lodger.arrival == :granddaughter and has_heard)
-    if lodger.from == now and comes { queue.push(lodger) }
+    if lodger.from == now and lodger.arrival == :granddaughter and has_heard { queue.push(lodger) }
   }
 
+  queue.extend(house.lodgers.filter(lodger => lodger.from == now and lodger.arrival == :booked))
   queue.filter(lodger => {
     is_evicted = done.any(job => job.decade <= now and job.work == :evict(lodger))
     lodger.from <= now <= lodger.until and not is_evicted

@@ -3,7 +3,7 @@
 // A rule is never shown the whole of history. It gets the facts that `sources` lists and the jobs
 // that touch its topic, so nothing else can sway it.
 import ./facts { Fact, Place, Subject, Topic, first_place, topic_at }
-import ./house { House, Lodger, Mishap, Part, Plant, Room, generation, root_age }
+import ./house { Arrival, House, Lodger, Mishap, Part, Plant, Room, generation, root_age }
 import ./jobs { Job, Work }
 import ./people { Habit, Want }
 
@@ -154,7 +154,7 @@ fn lodger_sources(room: Room) -> List<Source> {
   ]
 }
 
-// The player's lease comes first, then whoever is there already, and then a newcomer.
+// The player's lease comes first, then whoever is there already, a granddaughter and a booking.
 fn Question.occupant(self, room: Room) -> Lodger? {
   if @fact(:part(room.fabric)) is :broken { return none }
 
@@ -166,8 +166,15 @@ fn Question.occupant(self, room: Room) -> Lodger? {
 
   if @happy_lodger(room, ago: 1) is some(lodger) and @is_welcome(lodger) { return lodger }
 
+  @newcomer(room, :granddaughter) else @newcomer(room, :booked)
+}
+
+fn Question.newcomer(self, room: Room, arrival: Arrival) -> Lodger? {
   @house.lodgers.first_where(
-    lodger => lodger.room == room and @turns_up(lodger) and @is_welcome(lodger)
+    lodger => lodger.room == room
+      and lodger.arrival == arrival
+      and @turns_up(lodger)
+      and @is_welcome(lodger)
   )
 }
 

@@ -73,6 +73,15 @@ test "a granddaughter comes once her grandmother's last decade is made happy" {
   expect cause_of(changes, 4, :lodger(:attic)) == because(1, :mood(:attic))
 }
 
+test "a granddaughter comes before someone who's booked, whichever the house lists first" {
+  rival = Lodger { ..tess, family: :webb, arrival: :booked }
+  history = History(House {
+    lodgers: if each(true, false) { [ada, tess, rival] } else { [rival, ada, tess] },
+  })
+
+  expect stay_of(history, tess) == [4, 5]
+}
+
 test "a handy lodger heads off the next decade's breakdown, and no later one" {
   breakdowns = [Mishap { decade: 2, part: :boiler }, Mishap { decade: 3, part: :boiler }]
   history = History(House { lodgers: [Lodger { ..ada, trade: :stoker }], mishaps: breakdowns })
