@@ -31,11 +31,12 @@ const rules = """
   is ruined. Nothing mends itself. A repair lasts until the next bad luck,
   and costs less the earlier you do it.
 
-  LODGERS  A happy lodger stays for as long as they're in town. An unhappy
-  one pays nothing, and leaves when the decade ends. Those who are booked
-  come by themselves if their room is free, and the rest need a lease. Keep
-  a lodger happy through their last decade, and their heir, a granddaughter,
-  comes to the same room thirty years later if it's free.
+  LODGERS  A happy lodger stays for as long as they're in town, unless you've
+  leased their room to someone else. An unhappy one pays nothing, and leaves
+  when the decade ends. Those who are booked come by themselves if their room
+  is free in their first decade, and the rest need a lease. Keep a lodger
+  happy through their last decade, and their heir, a granddaughter, comes to
+  the same room thirty years later if it's free.
 
   HABITS  A noisy lodger spoils the quiet of the rooms above and below. After
   a handy one, the boiler can't give out for a decade. A gardening one keeps
