@@ -1,7 +1,12 @@
 # Notes
 
 ## Open questions about the spec
-None.
+1. Should `hint` always find a win when there is one? Today it follows only the likeliest lines, and
+   says so when it gives up. In house 209, it's silent after `plant poplar 1920`, though `evict nina
+   1920` and then its hints win. A full search would be slower, but could say that a game is lost.
+2. Is a "Rent book" line a rewritten fact, which has to name its own cause? Today it names none, and
+   the cause is on the line above about that room's lodger or mood. Naming one for each rent would
+   repeat those lines.
 
 ## Rules that must always hold
 1. Nothing I do changes a decade earlier than the one I did it in.

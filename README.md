@@ -48,7 +48,7 @@ Type one command on each line. In house No. 1, `repair boiler 1930` gives:
   changes the game, and nothing that you type undoes a job.
 - You've won just when every room is happy in every decade.
 - An evicted lodger is out of their room from that decade on. In any game, once you've evicted a
-  lodger, no granddaughter of their family has any room in any decade.
+  lodger, their granddaughter has no room in any decade.
 
 The proofs stop before anything is put into words, and say nothing of a game that panics. They take
 the rules in src/rules.stet as given, and the prices, the rents and which facts a job bears on.
@@ -59,12 +59,16 @@ Those about a game's money and its granddaughters don't cover a job that's only 
   They're compared with a plain model in random games.
 - That the printed report is true. In random games, its lines are read back and compared with the
   facts before and after each job, whether it's done or imagined. Every change has to be told, and
-  nothing else, and each cause has to bring its news about by a plain account of the rules.
+  nothing else, and each cause has to bring its news about by a plain account of the rules. That a
+  lodger's coming or going isn't put down to a third person is only tested in this way.
 - That the printed report words a cure as a cure, and a complaint as a complaint. In random games,
   each line about a mood is compared with a plain account of what stood in the lodger's way.
 - The printed "Rent book" lines, prices, rent rounds and status line, and that the third job ends
   the turn. In random games, they're compared with accounts that the test keeps for itself.
-- Which jobs are refused, the reading of commands, and all else that's printed.
+- That `look` and `house` show an earlier decade just as before a job, and that `look` shows a
+  decade's lodgers, damage and garden as they are. Both are tried in random games.
+- Which jobs are refused, the reading of commands, that the job that's done is the one that you
+  typed, and all else that's printed.
 - That a house can be won is checked each time one is dealt, by playing it to a win in five turns.
   It's proved that you get the house that passed, but only tested that the search for one ends.
   A hint comes from the same planner, which can miss a win.
