@@ -306,7 +306,7 @@ fn audit_reports(take history: History, edit rng: Rng) {
   for _ in 0..40 {
     job = random_job(history, edit rng)
     var after = copy history
-    rewrites = after.apply(job)
+    rewrites = after.apply(:do(job))
     expect_true_report(Change { job, before: history, after }, report.changes(after, job, rewrites))
 
     // Half of the jobs are only imagined, so that the house keeps its troubles.
@@ -329,8 +329,8 @@ test "and where leases and repairs are waiting in later decades" (seed: Int) {
         history.house.lodgers.filter(each => each.room == room and each.from < decade <= each.until)
       lodger = rng.choice(callers) else continue
       if lodger.arrival is :granddaughter or rng.chance(0.5) { continue }
-      _ = history.apply(Job { decade, work: :repair(room.fabric) })
-      _ = history.apply(Job { decade, work: :lease(lodger) })
+      _ = history.apply(:do(Job { decade, work: :repair(room.fabric) }))
+      _ = history.apply(:do(Job { decade, work: :lease(lodger) }))
     }
   }
 
@@ -397,7 +397,7 @@ fn price(job: Job) -> Int {
 // Imagines a job, and then tries it. Returns the answer to that.
 fn audit_job(edit game: Game, edit ledger: Ledger, job: Job) -> List<Text> {
   var after = copy game.history
-  _ = after.apply(job)
+  _ = after.apply(:do(job))
   change = Change { job, before: copy game.history, after }
 
   typed = report.describe(job)

@@ -4,7 +4,7 @@ import ./facts { Fact, Subject, Topic }
 import ./game { obstacle }
 import ./history { Cause, History, Rewrite }
 import ./house { Decade, House, Lodger, Mishap, Part, Plant, Room, decade_count }
-import ./jobs { Job, Work }
+import ./jobs { Action, Job, Work }
 import ./people { Family, Trade }
 
 // She has the attic from the start.
@@ -108,6 +108,12 @@ pub fn random_job(history: History, edit rng: random.Rng) -> Job {
     job = Job { decade: rng.below(decade_count), work }
     if obstacle(history, job) is none { return job }
   }
+}
+
+// Such a job, or now and then the undoing of any that stands.
+pub fn random_action(history: History, edit rng: random.Rng) -> Action {
+  if rng.chance(0.25) and rng.choice(history.jobs) is some(job) { return :undo(job) }
+  :do(random_job(history, edit rng))
 }
 
 // A report's entries, each on one line, as in "1920s Ada is happy, because …".

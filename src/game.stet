@@ -150,7 +150,7 @@ pub fn Game.work(edit self, job: Job) -> List<Rewrite> {
 
   @purse -= job.cost()
   @jobs_left -= 1
-  @history.apply(job)
+  @history.apply(:do(job))
 }
 
 // Goes round for the rent, and returns what it came to.

@@ -1,13 +1,13 @@
-// The six decades as they now stand, and what a job rewrites in them.
+// The six decades as they now stand, and what doing or undoing a job rewrites in them.
 import ./facts { Fact, Place, Subject, Topic, first_place, topic_at, topic_count }
 import ./house { Decade, House, Lodger, Room, generation }
-import ./jobs { Job }
+import ./jobs { Action, Job }
 import ./people { Want }
 import ./rules { Evidence, decide, sources }
 
 pub type History {
   pub readonly house: House,
-  pub readonly jobs: List<Job>,
+  pub readonly jobs: List<Job>,  // those that stand, in the order that they were done
   pub readonly facts: List<Fact>,
 } where facts.size == topic_count
   // No fact is stale: each is what its rule gives for the facts that it depends on.
@@ -69,24 +69,33 @@ pub fn History.is_evicted(self, lodger: Lodger, decade: Decade) -> Bool {
   @jobs.any(job => job.work == :evict(lodger) and job.decade <= decade)
 }
 
-// The job itself, or another fact that it rewrote.
+// The doing or undoing of the job itself, or another fact that it rewrote.
 pub type Cause = job | rewrite(Place)
 
 pub data Rewrite { place: Place, before: Fact, after: Fact, cause: Cause }
 
-// Does a job, replays history from its decade on, and returns what changed, earliest first.
-pub fn History.apply(edit self, job: Job) -> List<Rewrite> {
-  claim @house == old @house and @jobs == old @jobs + [job]
+// The jobs that stand after an action.
+pub spec fn standing_after(jobs: [Job], action: Action) -> [Job] {
+  match action {
+    :do(job) => jobs + [job]
+    :undo(job) => jobs.filter(each => each != job)
+  }
+}
+
+// Does or undoes a job, replays history from its decade on, and returns what changed, earliest
+// first.
+pub fn History.apply(edit self, action: Action) -> List<Rewrite> {
+  claim @house == old @house and @jobs == standing_after(old @jobs, action)
 
   // Earlier decades never change.
   claim every place in 0..topic_count {
-    if topic_at(place).decade < job.decade { @facts[place] == (old @facts)[place] }
+    if topic_at(place).decade < action.job().decade { @facts[place] == (old @facts)[place] }
   }
 
   // A fact only changes if the job touches it, or one of its sources has changed.
   claim every place in 0..topic_count {
     if @facts[place] != (old @facts)[place] {
-      job.touches(topic_at(place))
+      action.job().touches(topic_at(place))
         or any source in sources(topic_at(place)) { @facts[source] != (old @facts)[source] }
     }
   }
@@ -97,7 +106,7 @@ pub fn History.apply(edit self, job: Job) -> List<Rewrite> {
   // and that changed too. So following causes always leads back to the job.
   claim every rewrite in result {
     match rewrite.cause {
-      :job => job.touches(topic_at(rewrite.place))
+      :job => action.job().touches(topic_at(rewrite.place))
       :rewrite(source) =>
         source < rewrite.place and is_changed_source(source, rewrite.place, old @facts, @facts)
     }
@@ -108,9 +117,13 @@ pub fn History.apply(edit self, job: Job) -> List<Rewrite> {
 
   spec jobs_before = @jobs
   facts_before = copy @facts
-  @jobs.push(job)
+  job = action.job()
+  match action {
+    :do(_) => @jobs.push(job)
+    :undo(_) => @jobs.retain(each => each != job)
+  }
 
-  // The new job is hidden from every rule but those of the topics that it touches.
+  // The job is hidden from every rule but those of the topics that it touches.
   prove every place in 0..topic_count {
     if not job.touches(topic_at(place)) {
       outcome(@house, @jobs, @facts, place) == outcome(@house, jobs_before, @facts, place)
@@ -222,7 +235,7 @@ spec fn is_cause(
   }
 }
 
-// `job` is the last of `jobs`, and the one that has turned `before` into `after`.
+// Doing or undoing `job` has turned `before` into `after`, and left `jobs` standing.
 fn rewrites(house: House, jobs: [Job], job: Job, before: [Fact], after: [Fact]) -> List<Rewrite> {
   proved require before.size == topic_count and after.size == topic_count
   proved require moods_follow_wants(before, topic_count) and moods_follow_wants(after, topic_count)

@@ -10,13 +10,13 @@ test "a leak stays, and brings the ceiling down a decade later" {
 
 test "a patched roof saves a future ceiling" {
   var history = History(House { mishaps: [Mishap { decade: 2, part: :roof }] })
-  _ = history.apply(Job { decade: 2, work: :repair(:roof) })
+  _ = history.apply(:do(Job { decade: 2, work: :repair(:roof) }))
   expect broken_decades(history, :roof) == [] and broken_decades(history, :ceiling) == []
 }
 
 test "a late patch leaves the past as it was, and is too late for the ceiling" {
   var history = History(House { mishaps: [Mishap { decade: 1, part: :roof }] })
-  _ = history.apply(Job { decade: 3, work: :repair(:roof) })
+  _ = history.apply(:do(Job { decade: 3, work: :repair(:roof) }))
   expect broken_decades(history, :roof) == [1, 2]
   expect broken_decades(history, :ceiling) == [2, 3, 4, 5]
 }
@@ -24,15 +24,15 @@ test "a late patch leaves the past as it was, and is too late for the ceiling" {
 test "a later gale still comes, and a ceiling that's mended under a leak falls again" {
   gales = [Mishap { decade: 0, part: :roof }, Mishap { decade: 2, part: :roof }]
   var history = History(House { mishaps: gales })
-  _ = history.apply(Job { decade: 0, work: :repair(:roof) })
-  _ = history.apply(Job { decade: 3, work: :repair(:ceiling) })
+  _ = history.apply(:do(Job { decade: 0, work: :repair(:roof) }))
+  _ = history.apply(:do(Job { decade: 3, work: :repair(:ceiling) }))
   expect broken_decades(history, :roof) == [2, 3, 4, 5]
   expect broken_decades(history, :ceiling) == [4, 5]
 }
 
 test "a saved ceiling names the roof, which names the job" {
   var history = History(House { mishaps: [Mishap { decade: 3, part: :roof }] })
-  changes = history.apply(Job { decade: 3, work: :repair(:roof) })
+  changes = history.apply(:do(Job { decade: 3, work: :repair(:roof) }))
   expect changes.size == 5
   expect cause_of(changes, 3, :part(:roof)) == :job
   expect cause_of(changes, 4, :part(:roof)) == because(3, :part(:roof))
@@ -41,8 +41,8 @@ test "a saved ceiling names the roof, which names the job" {
 
 test "the cause is the change that tipped the balance" {
   var history = History(House { mishaps: [Mishap { decade: 0, part: :roof }] })
-  _ = history.apply(Job { decade: 2, work: :repair(:roof) })
-  changes = history.apply(Job { decade: 0, work: :repair(:roof) })
+  _ = history.apply(:do(Job { decade: 2, work: :repair(:roof) }))
+  changes = history.apply(:do(Job { decade: 0, work: :repair(:roof) }))
 
   // In the 1950s the ceiling only needed the 1940s' to hold, as the roof was sound by then.
   expect cause_of(changes, 3, :part(:ceiling)) == because(2, :part(:ceiling))
@@ -53,7 +53,10 @@ test "the cause is the change that tipped the balance" {
 
 test "roses bloom at once, and trees take a decade" {
   var history = History(House {})
-  for plant in Plant.all { _ = history.apply(Job { decade: 1, work: :plant(plant) }) }
+  for plant in Plant.all {
+    _ = history.apply(:do(Job { decade: 1, work: :plant(plant) }))
+  }
+
   expect decades_when(history, :plant(:roses), :growing) == [1, 2]
   expect decades_when(history, :plant(:apple), :growing) == [2, 3]
   expect decades_when(history, :plant(:poplar), :growing) == [2, 3, 4]
@@ -62,9 +65,20 @@ test "roses bloom at once, and trees take a decade" {
 test "a poplar shelters the roof while it stands, and cracks the drains" {
   gales = [Mishap { decade: 1, part: :roof }, Mishap { decade: 4, part: :roof }]
   var history = History(House { mishaps: gales })
-  changes = history.apply(Job { decade: 0, work: :plant(:poplar) })
+  changes = history.apply(:do(Job { decade: 0, work: :plant(:poplar) }))
   expect broken_decades(history, :roof) == [4, 5]
   expect broken_decades(history, :drains) == [2, 3, 4, 5]
   expect cause_of(changes, 1, :part(:roof)) == because(1, :plant(:poplar))
   expect cause_of(changes, 2, :part(:drains)) == because(0, :planting(:poplar))
+}
+
+test "undoing a repair brings the leak back, until a later repair that had become pointless" {
+  var history = History(House { mishaps: [Mishap { decade: 1, part: :roof }] })
+  (early, late) = (Job { decade: 1, work: :repair(:roof) }, Job { decade: 3, work: :repair(:roof) })
+  for job in [late, early] { _ = history.apply(:do(job)) }
+
+  changes = history.apply(:undo(early))
+  expect history.jobs == [late] and broken_decades(history, :roof) == [1, 2]
+  expect cause_of(changes, 1, :part(:roof)) == :job
+  expect cause_of(changes, 2, :part(:ceiling)) == because(1, :part(:roof))
 }

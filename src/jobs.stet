@@ -6,6 +6,15 @@ pub type Work = repair(Part) | plant(Plant) | lease(Lodger) | evict(Lodger)
 
 pub data Job { decade: Decade, work: Work }
 
+// Either one takes up one of the turn's jobs, and costs the job's price.
+pub type Action = do(Job) | undo(Job)
+
+pub fn Action.job(self) -> Job {
+  match self {
+    :do(job) | :undo(job) => job
+  }
+}
+
 // Whether the job has a direct say in this topic. Its other effects all follow from those.
 pub fn Job.touches(self, topic: Topic) -> Bool {
   match @work {

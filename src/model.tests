@@ -2,7 +2,7 @@
 // knows nothing of sources, places or partial replays.
 import random
 import ./deal
-import ./fixtures { random_job }
+import ./fixtures { random_action }
 import ./history { History }
 import ./house { Decade, House, Lodger, Mishap, Part, Plant, Room }
 import ./jobs { Job, Work }
@@ -149,7 +149,7 @@ fn cast(sketches: [Sketch]) -> List<Lodger> {
   lodgers
 }
 
-type Move = repair(Part) | plant(Plant) | lease(u8) | evict(u8)
+type Move = repair(Part) | plant(Plant) | lease(u8) | evict(u8) | undo(u8)
 
 test "history agrees with the plain story after every job" (
   mishaps: List<Mishap>,
@@ -160,26 +160,31 @@ test "history agrees with the plain story after every job" (
   house = House { mishaps: copy mishaps.first_items(5), lodgers: cast([first] + others) }
   var history = History(house), done = List<Job>()
   for (decade, move) in moves.first_items(20) {
-    job = Job {
-      decade,
-      work: match move {
-        :repair(part) => :repair(part)
-        :plant(plant) => :plant(plant)
-        :lease(who) => :lease(house.lodgers[Int(who) % house.lodgers.size])
-        :evict(who) => :evict(house.lodgers[Int(who) % house.lodgers.size])
-      },
+    job = match move {
+      :repair(part) => Job { decade, work: :repair(part) }
+      :plant(plant) => Job { decade, work: :plant(plant) }
+      :lease(who) => Job { decade, work: :lease(house.lodgers[Int(who) % house.lodgers.size]) }
+      :evict(who) => Job { decade, work: :evict(house.lodgers[Int(who) % house.lodgers.size]) }
+      :undo(_) if done.is_empty() => continue
+      :undo(which) => done[Int(which) % done.size]
     }
 
-    _ = history.apply(job)
-    done.push(job)
+    if move is :undo(_) {
+      _ = history.apply(:undo(job))
+      done = done.filter(each => each != job)
+    } else {
+      _ = history.apply(:do(job))
+      done.push(job)
+    }
+
     for now, scene in story(house, done) { expect scene_in(history, now) == scene }
   }
 }
 
 test "so does a dealt house, where no evicted lodger's granddaughter ever lives" (seed: Int) {
   var history = copy deal.new_game(seed).history, rng = random.new(seed)
-  for _ in 0..21 {
-    _ = history.apply(random_job(history, edit rng))
+  for _ in 0..40 {
+    _ = history.apply(random_action(history, edit rng))
     for now, scene in story(history.house, history.jobs) {
       expect scene_in(history, now) == scene
       for heir in scene.lodgers.filter(each => each.arrival is :granddaughter) {

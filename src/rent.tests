@@ -7,11 +7,11 @@ test "rent is collected once, even if the room is emptied and let again" {
   expect book.collect(history) == 2 + 3
   expect book.collect(history) == 0
 
-  _ = history.apply(Job { decade: 1, work: :evict(ada) })
+  _ = history.apply(:do(Job { decade: 1, work: :evict(ada) }))
   expect book.collect(history) == 0
 
   // Edith has the attic in the 1930s too, but Ada has paid for that.
-  _ = history.apply(Job { decade: 1, work: :lease(edith) })
+  _ = history.apply(:do(Job { decade: 1, work: :lease(edith) }))
   expect book.collect(history) == 4 + 5
 }
 
@@ -19,7 +19,7 @@ test "an unhappy lodger holds the rent back until things are put right" {
   house = House { lodgers: [ada], mishaps: [Mishap { decade: 1, part: :boiler }] }
   var history = History(house), book = RentBook()
   expect book.collect(history) == 2
-  _ = history.apply(Job { decade: 1, work: :repair(:boiler) })
+  _ = history.apply(:do(Job { decade: 1, work: :repair(:boiler) }))
   expect book.collect(history) == 3
 }
 

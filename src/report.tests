@@ -7,7 +7,7 @@ import ./people { Family, Trade }
 
 fn report_of(take house: House, job: Job) -> Text {
   var history = History(house)
-  rewrites = history.apply(job)
+  rewrites = history.apply(:do(job))
   changes(history, job, rewrites).map(line => Text(line[2..])).join("\n")
 }
 
@@ -57,10 +57,10 @@ test "a poplar's harm is reported along with its good" {
 test "the rent book's changes tell new rent from rent that's been collected" {
   var history = History(House { lodgers: [ada, edith] }), book = RentBook()
   _ = book.collect(history)
-  evicted = history.apply(Job { decade: 1, work: :evict(ada) })
+  evicted = history.apply(:do(Job { decade: 1, work: :evict(ada) }))
   expect rent_changes(book, evicted) == []
   expect rent_changes(RentBook(), evicted) == ["  Rent book  No longer due: 1930s attic £3."]
-  expect rent_changes(book, history.apply(Job { decade: 1, work: :lease(edith) })) == [
+  expect rent_changes(book, history.apply(:do(Job { decade: 1, work: :lease(edith) }))) == [
     "  Rent book  Now due: 1940s attic £4, 1950s attic £5.",
     "  Rent book  Collected before, so not due again: 1930s attic £3.",
   ]
@@ -80,7 +80,7 @@ fn Item.tells(self, history: History, rewrite: Rewrite) -> Bool {
 test "merging lines loses no rewrite, and no cause" (seed: Int) {
   var history = copy deal.new_game(seed).history, rng = random.new(seed)
   for _ in 0..21 {
-    rewrites = history.apply(random_job(history, edit rng))
+    rewrites = history.apply(:do(random_job(history, edit rng)))
     told = items(history, rewrites)
     expect not told.is_empty() or rewrites.is_empty()
     for rewrite in rewrites {
@@ -115,7 +115,7 @@ fn booked(family: Family, trade: Trade, room: Room, from: Decade, until: Decade)
 fn said_of(name: Str, take house: House, jobs: [Job]) -> List<Text> {
   var history = History(house), lines = List<Text>()
   for job in jobs {
-    rewrites = history.apply(job)
+    rewrites = history.apply(:do(job))
     lines = changes(history, job, rewrites)
   }
 
@@ -323,7 +323,7 @@ fn true_accounts(
 // Does the job, and checks all that its printed report says about moods.
 fn expect_true_moods(edit history: History, job: Job) {
   before = copy history
-  rewrites = history.apply(job)
+  rewrites = history.apply(:do(job))
   told = entries(changes(history, job, rewrites))
   for decade in 0..decade_count {
     for room in Room.all {
@@ -368,7 +368,7 @@ fn crowded_history(edit rng: random.Rng) -> History {
   var history = History(house)
   for decade in 1..decade_count {
     for room in Room.all {
-      _ = history.apply(Job { decade, work: :repair(room.fabric) })
+      _ = history.apply(:do(Job { decade, work: :repair(room.fabric) }))
     }
   }
 

@@ -13,7 +13,7 @@ test "a cold lodger leaves, unless the boiler is mended" {
   var history = History(House { lodgers: [ada], mishaps: [Mishap { decade: 0, part: :boiler }] })
   expect history.fact(0, :mood(:attic)) == :unhappy(:warmth) and stay_of(history, ada) == [0]
 
-  changes = history.apply(Job { decade: 0, work: :repair(:boiler) })
+  changes = history.apply(:do(Job { decade: 0, work: :repair(:boiler) }))
   expect stay_of(history, ada) == [0, 1]
   expect cause_of(changes, 0, :mood(:attic)) == because(0, :part(:boiler))
   expect cause_of(changes, 1, :lodger(:attic)) == because(0, :mood(:attic))
@@ -21,32 +21,32 @@ test "a cold lodger leaves, unless the boiler is mended" {
 
 test "nobody lives under a fallen ceiling, even with a lease" {
   var history = History(House { lodgers: [edith], mishaps: [Mishap { decade: 0, part: :roof }] })
-  _ = history.apply(Job { decade: 1, work: :lease(edith) })
+  _ = history.apply(:do(Job { decade: 1, work: :lease(edith) }))
   expect stay_of(history, edith) == []
 }
 
 test "a lease outranks a lodger who would have stayed on" {
   var history = History(House { lodgers: [ada, edith] })
-  _ = history.apply(Job { decade: 1, work: :lease(edith) })
+  _ = history.apply(:do(Job { decade: 1, work: :lease(edith) }))
   expect stay_of(history, ada) == [0] and stay_of(history, edith) == [1, 2, 3]
 }
 
 test "evicting a noisy neighbour lets a light sleeper stay" {
   var history = History(House { lodgers: [cecil, edith] })
-  _ = history.apply(Job { decade: 1, work: :lease(edith) })
-  _ = history.apply(Job { decade: 0, work: :lease(cecil) })
+  _ = history.apply(:do(Job { decade: 1, work: :lease(edith) }))
+  _ = history.apply(:do(Job { decade: 0, work: :lease(cecil) }))
   expect history.fact(1, :mood(:attic)) == :unhappy(:quiet) and stay_of(history, edith) == [1]
 
-  changes = history.apply(Job { decade: 1, work: :evict(cecil) })
+  changes = history.apply(:do(Job { decade: 1, work: :evict(cecil) }))
   expect stay_of(history, cecil) == [0] and stay_of(history, edith) == [1, 2, 3]
   expect cause_of(changes, 1, :mood(:attic)) == because(1, :lodger(:parlour))
 }
 
 test "an eviction tears up a later lease too" {
   var history = History(House { lodgers: [cecil] })
-  _ = history.apply(Job { decade: 2, work: :lease(cecil) })
-  _ = history.apply(Job { decade: 0, work: :lease(cecil) })
-  _ = history.apply(Job { decade: 1, work: :evict(cecil) })
+  _ = history.apply(:do(Job { decade: 2, work: :lease(cecil) }))
+  _ = history.apply(:do(Job { decade: 0, work: :lease(cecil) }))
+  _ = history.apply(:do(Job { decade: 1, work: :evict(cecil) }))
   expect stay_of(history, cecil) == [0]
 }
 
@@ -54,13 +54,38 @@ test "an evicted lodger's granddaughter never moves in" {
   var history = History(House { lodgers: [ada, tess] })
   expect stay_of(history, tess) == [4, 5]
 
-  changes = history.apply(Job { decade: each(0, 1), work: :evict(ada) })
+  changes = history.apply(:do(Job { decade: each(0, 1), work: :evict(ada) }))
   expect stay_of(history, tess) == []
   expect cause_of(changes, 4, :lodger(:attic)) == because(1, :lodger(:attic))
 
-  _ = history.apply(Job { decade: 1, work: :lease(ada) })
-  _ = history.apply(Job { decade: 4, work: :lease(tess) })
+  _ = history.apply(:do(Job { decade: 1, work: :lease(ada) }))
+  _ = history.apply(:do(Job { decade: 4, work: :lease(tess) }))
   expect stay_of(history, tess) == []
+}
+
+test "she comes after all, once each of the evictions is undone" {
+  var history = History(House { lodgers: [ada, tess] })
+  (early, late) = (Job { decade: 0, work: :evict(ada) }, Job { decade: 1, work: :evict(ada) })
+  for job in [late, early] { _ = history.apply(:do(job)) }
+
+  _ = history.apply(:undo(early))
+  expect stay_of(history, ada) == [0] and stay_of(history, tess) == []
+  _ = history.apply(:undo(late))
+  expect stay_of(history, ada) == [0, 1] and stay_of(history, tess) == [4, 5]
+}
+
+test "the first of two leases wins, and one that's undone and given again comes last" {
+  rival = Lodger { ..edith, family: :webb }
+  var history = History(House { lodgers: [rival, edith] })
+  roses = Job { decade: 0, work: :plant(:roses) }
+  first = Job { decade: 1, work: :lease(edith) }
+  for job in [roses, first, Job { decade: 1, work: :lease(rival) }] { _ = history.apply(:do(job)) }
+
+  _ = history.apply(:undo(roses))
+  expect history.lodger(1, :attic) == edith
+  _ = history.apply(:undo(first))
+  expect history.lodger(1, :attic) == rival
+  expect history.apply(:do(first)) == []
 }
 
 test "a granddaughter comes once her grandmother's last decade is made happy" {
@@ -68,7 +93,7 @@ test "a granddaughter comes once her grandmother's last decade is made happy" {
     History(House { lodgers: [ada, tess], mishaps: [Mishap { decade: 1, part: :boiler }] })
   expect stay_of(history, ada) == [0, 1] and stay_of(history, tess) == []
 
-  changes = history.apply(Job { decade: 1, work: :repair(:boiler) })
+  changes = history.apply(:do(Job { decade: 1, work: :repair(:boiler) }))
   expect stay_of(history, tess) == [4, 5]
   expect cause_of(changes, 4, :lodger(:attic)) == because(1, :mood(:attic))
 }
@@ -91,6 +116,6 @@ test "a handy lodger heads off the next decade's breakdown, and no later one" {
 test "a gardener keeps roses going, but can't conjure them" {
   var history = History(House { lodgers: [Lodger { ..ada, trade: :vicar }] })
   expect decades_when(history, :plant(:roses), :growing) == []
-  _ = history.apply(Job { decade: 0, work: :plant(:roses) })
+  _ = history.apply(:do(Job { decade: 0, work: :plant(:roses) }))
   expect decades_when(history, :plant(:roses), :growing) == [0, 1, 2]
 }

@@ -149,7 +149,7 @@ fn imagine(game: Game, job: Job, edit reply: Reply) {
   }
 
   var history = copy game.history
-  rewrites = history.apply(job)
+  rewrites = history.apply(:do(job))
   reply.say("Suppose you {report.describe(job)}, for £{job.cost()}.")
   reply.lines.extend(report.changes(history, job, rewrites))
   reply.lines.extend(report.rent_changes(game.book, rewrites))

@@ -1,5 +1,5 @@
 import random
-import ./fixtures { ada, cecil, edith, random_job, tangled_house, tess }
+import ./fixtures { ada, cecil, edith, random_action, tangled_house, tess }
 import ./house { House, Mishap }
 
 fn small_history() -> History {
@@ -38,7 +38,7 @@ test "a decade shows who's here, who's asking, what's wrong and what it costs" {
 
 test "an eviction doesn't show in an earlier decade" {
   var history = small_history()
-  _ = history.apply(Job { decade: 1, work: :evict(ada) })
+  _ = history.apply(:do(Job { decade: 1, work: :evict(ada) }))
   expect decade_in_full(history, 0)[2]
     == "    here Ada Pike, old sailor, 1920s-30s: wants warmth, booked, has an heir"
 }
@@ -50,25 +50,27 @@ fn sights(history: History, decade: Decade) -> List<Text> {
 
 test "no job changes how an earlier decade looks" (seed: Int) {
   var rng = random.new(seed), history = History(tangled_house(edit rng))
-  for _ in 0..21 {
+  for _ in 0..40 {
     before = copy history
-    job = random_job(history, edit rng)
-    _ = history.apply(job)
-    for decade in 0..job.decade { expect sights(history, decade) == sights(before, decade) }
+    action = random_action(history, edit rng)
+    _ = history.apply(action)
+    for decade in 0..action.job().decade {
+      expect sights(history, decade) == sights(before, decade)
+    }
   }
 }
 
 test "a tree is in the garden in the decade that it's planted" {
   var history = small_history()
-  _ = history.apply(Job { decade: 0, work: :plant(:apple) })
+  _ = history.apply(:do(Job { decade: 0, work: :plant(:apple) }))
   expect decade_in_full(history, 0).filter(line => line.starts_with("Garden"))
     == ["Garden   A young apple tree."]
 }
 
 test "a decade in full shows its lodgers, its damage and its garden as they are" (seed: Int) {
   var rng = random.new(seed), history = History(tangled_house(edit rng))
-  for _ in 0..21 {
-    _ = history.apply(random_job(history, edit rng))
+  for _ in 0..40 {
+    _ = history.apply(random_action(history, edit rng))
     decade = rng.below(6)
     lines = decade_in_full(history, decade)
     expect lines.all(line => line.char_count() < 80)
@@ -98,13 +100,25 @@ test "a decade in full shows its lodgers, its damage and its garden as they are"
 
 test "the list of people shows family ties and evictions" {
   var history = small_history()
-  _ = history.apply(Job { decade: 1, work: :evict(ada) })
+  _ = history.apply(:do(Job { decade: 1, work: :evict(ada) }))
   expect people(history)[..4].join("\n") == """
     ATTIC                 In town    Wants      Notes
     Ada      old sailor   1920s-30s  warmth     evicted
     Edith    night nurse  1930s-50s  quiet
     Tess     clerk        1960s-70s  a dry bed  Ada's heir
     """
+}
+
+test "a lodger is only listed as evicted while an eviction stands" {
+  var history = small_history()
+  evictions = [1, 0].map(decade => Job { decade, work: :evict(ada) })
+  for job in evictions { _ = history.apply(:do(job)) }
+
+  first = each(0, 1)
+  _ = history.apply(:undo(evictions[first]))
+  expect people(history)[1].ends_with("evicted")
+  _ = history.apply(:undo(evictions[1 - first]))
+  expect people(history) == people(small_history())
 }
 
 test "the rent book shows what's collected, due and held back" {
@@ -122,6 +136,6 @@ test "an evicted lodger's notes fit on the line" {
   vicar = Lodger { ..ada, family: :marsh, trade: :vicar, room: :parlour }
   heir = Lodger { ..vicar, from: 4, until: 5, arrival: :granddaughter }
   var history = History(House { lodgers: [vicar, heir, Lodger { ..cecil, trade: :doctor }] })
-  _ = history.apply(Job { decade: 0, work: :evict(each(vicar, heir)) })
+  _ = history.apply(:do(Job { decade: 0, work: :evict(each(vicar, heir)) }))
   expect people(history).filter(line => line.char_count() >= 80) == []
 }
