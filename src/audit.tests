@@ -3,17 +3,17 @@
 import random { Rng }
 import ./deal
 import ./facts { Fact, Subject, Topic }
-import ./fixtures { entries, random_job, stay_of, tangled_house }
+import ./fixtures { entries, random_action, random_job, stay_of, tangled_house }
 import ./game { Game }
 import ./history { History }
 import ./house { Decade, Lodger, Mishap, Part, Plant, Room }
-import ./jobs { Job }
+import ./jobs { Action, Job }
 import ./people { Habit }
 import ./report
 import ./session
 
-// A job, and history on each side of it.
-data Change { job: Job, before: History, after: History }
+// An action, and history on each side of it.
+data Change { action: Action, before: History, after: History }
 
 // Every topic whose fact is now different.
 fn Change.topics(self) -> List<Topic> {
@@ -54,22 +54,28 @@ table plain_words(subject: Subject, fact: Fact) -> Str {
   :planting(:roses)  | :growing => "the garden gets roses"
   :planting(:apple)  | :growing => "the garden gets an apple tree"
   :planting(:poplar) | :growing => "the garden gets a poplar"
+  :planting(:roses)  | :nothing => "the garden never gets roses"
+  :planting(:apple)  | :nothing => "the garden never gets an apple tree"
+  :planting(:poplar) | :nothing => "the garden never gets a poplar"
   :plant(:roses)     | :growing => "the roses bloom"
   :plant(:roses)     | :nothing => "the roses are gone"
   :plant(:apple)     | :growing => "the apple tree bears fruit"
+  :plant(:apple)     | :nothing => "the apple tree is gone"
   :plant(:poplar)    | :growing => "the poplar stands tall"
+  :plant(:poplar)    | :nothing => "the poplar is gone"
   :part(:roof)       | :sound   => "the roof is watertight"
+  :part(:roof)       | :broken  => "the roof leaks"
   :part(:boiler)     | :sound   => "the boiler works"
   :part(:boiler)     | :broken  => "the boiler is dead"
   :part(:drains)     | :sound   => "the drains run clear"
   :part(:drains)     | :broken  => "the drains are cracked"
   :part(:ceiling)    | :sound   => "the attic ceiling holds"
+  :part(:ceiling)    | :broken  => "the attic ceiling is down"
   :part(:walls)      | :sound   => "the parlour walls are dry"
   :part(:walls)      | :broken  => "the parlour walls are mouldy"
   :part(:floor)      | :sound   => "the cellar floor is solid"
   :part(:floor)      | :broken  => "the cellar floor is rotten"
-  // No job can fell a tree, or break the roof or the ceiling.
-  _                  | _        => panic("no job brings this about")
+  _                  | _        => panic("that's no fact about this subject")
 }
 
 // How a changed topic is worded.
@@ -161,13 +167,16 @@ fn Change.grounds(self, decade: Decade, subject: Subject) -> List<Ground> {
       tending = lasting + habit_only_in(@after, @before, last, :gardening)
       plantings(:roses, decade, [0, 1]) + if is_tended { tending } else { [] }
     }
-    (:plant(:roses), _) => lasting + habit_only_in(@before, @after, last, :gardening)
+    (:plant(:roses), _) =>
+      plantings(:roses, decade, [0, 1]) + lasting + habit_only_in(@before, @after, last, :gardening)
     (:plant(:apple), _) => plantings(:apple, decade, [1, 2])
     (:plant(:poplar), _) => plantings(:poplar, decade, [1, 2, 3])
-    (:part(:roof), _) if is_unlucky => lasting + @having(decade, :plant(:poplar), :growing)
+    (:part(:roof), :sound) if is_unlucky => lasting + @having(decade, :plant(:poplar), :growing)
+    (:part(:roof), _) if is_unlucky => lasting + @having(decade, :plant(:poplar), :nothing)
     (:part(:boiler), :sound) if is_unlucky => lasting + habit_only_in(@after, @before, last, :handy)
     (:part(:boiler), _) if is_unlucky => lasting + habit_only_in(@before, @after, last, :handy)
-    (:part(:drains), :broken) => lasting + plantings(:poplar, decade, [2])
+    (:part(:drains), :sound) => lasting + @having(decade - 2, :planting(:poplar), :nothing)
+    (:part(:drains), _) => lasting + @having(decade - 2, :planting(:poplar), :growing)
     (:part(:ceiling), _) => lasting + @having(last, :part(:roof), fact)
     (:part(:walls), _) => lasting + @having(last, :part(:boiler), fact)
     (:part(:floor), _) => lasting + @having(last, :part(:drains), fact)
@@ -244,11 +253,17 @@ fn Change.causes(self, topic: Topic, changed: [Topic]) -> List<Topic> {
   changed.filter(each => grounds.has((each.decade, each.subject)))
 }
 
-// What the report calls the job, if this change is the job's own doing.
+// What the report calls the action, if this change is the action's own doing.
 fn Change.deed(self, topic: Topic) -> Str? {
+  job = @action.job()
+  if @action is :undo(_) {
+    redoing = Change { action: :do(job), before: @after, after: @before }
+    return if redoing.deed(topic) is none { none } else { "of your undoing" }
+  }
+
   Topic { decade, subject } = topic
-  is_now = decade == @job.decade
-  match (@job.work, subject) {
+  is_now = decade == job.decade
+  match (job.work, subject) {
     (:repair(part), :part(mended)) if is_now and part == mended => "of your repair"
     (:plant(plant), :planting(planted)) if is_now and plant == planted => "of your planting"
     (:lease(lodger), :lodger(room)) if is_now and @after.lodger(decade, room) == lodger =>
@@ -303,11 +318,12 @@ fn expect_true_report(change: Change, lines: [Text]) {
 }
 
 fn audit_reports(take history: History, edit rng: Rng) {
-  for _ in 0..40 {
-    job = random_job(history, edit rng)
+  for _ in 0..60 {
+    action = random_action(history, edit rng)
     var after = copy history
-    rewrites = after.apply(:do(job))
-    expect_true_report(Change { job, before: history, after }, report.changes(after, job, rewrites))
+    rewrites = after.apply(action)
+    lines = report.changes(after, action, rewrites)
+    expect_true_report(Change { action, before: history, after }, lines)
 
     // Half of the jobs are only imagined, so that the house keeps its troubles.
     if rng.chance(0.5) { history = after }
@@ -398,7 +414,7 @@ fn price(job: Job) -> Int {
 fn audit_job(edit game: Game, edit ledger: Ledger, job: Job) -> List<Text> {
   var after = copy game.history
   _ = after.apply(:do(job))
-  change = Change { job, before: copy game.history, after }
+  change = Change { action: :do(job), before: copy game.history, after }
 
   typed = report.describe(job)
   expect_true_answer(change, ledger.collected, session.respond(edit game, "imagine {typed}").lines)

@@ -2,7 +2,7 @@
 import ./facts { Fact, Topic, topic_at }
 import ./history { History, Rewrite }
 import ./house { Decade, Lodger, Part, Plant, Room }
-import ./jobs { Job, Work }
+import ./jobs { Action, Job }
 import ./people { Want }
 import ./rent { Letting, RentBook }
 import ./rules { Evidence }
@@ -20,11 +20,14 @@ pub fn describe(job: Job) -> Text {
   "{work} in the {decade_name(job.decade)}"
 }
 
-table deed(work: Work) -> Str {
-  :repair(_) => "of your repair"
-  :plant(_)  => "of your planting"
-  :lease(_)  => "of your lease"
-  :evict(_)  => "of your eviction"
+fn deed(action: Action) -> Str {
+  :do(job) = action else return "of your undoing"
+  match job.work {
+    :repair(_) => "of your repair"
+    :plant(_) => "of your planting"
+    :lease(_) => "of your lease"
+    :evict(_) => "of your eviction"
+  }
 }
 
 pub table part_news(part: Part, is_broken: Bool) -> Str {
@@ -115,7 +118,8 @@ fn cured_complaint(history: History, rewrite: Rewrite, room: Room) -> Want? {
 fn news(history: History, rewrite: Rewrite) -> Text {
   Topic { decade, subject } = topic_at(rewrite.place)
   match subject {
-    :planting(plant) => "the garden gets {plant.title}"
+    :planting(plant) if rewrite.after is :growing => "the garden gets {plant.title}"
+    :planting(plant) => "the garden never gets {plant.title}"
     :plant(plant) => plant_news(plant, rewrite.after is :growing)
     :part(part) => part_news(part, rewrite.after is :broken)
     :lodger(room) => lodger_news(history, decade, room, rewrite.before)
@@ -185,11 +189,11 @@ fn items(history: History, rewrites: [Rewrite]) -> List<Item> {
   found
 }
 
-// `history` is as the job left it.
-pub fn changes(history: History, job: Job, rewrites: [Rewrite]) -> List<Text> {
+// `history` is as the action left it.
+pub fn changes(history: History, action: Action, rewrites: [Rewrite]) -> List<Text> {
   items(history, rewrites).flat_map(item => {
     reason = match item.reason {
-      :job => Text(deed(job.work))
+      :job => Text(deed(action))
       :news(text, from, until) => "{text} in the {span(from, until)}"
     }
 

@@ -1,14 +1,14 @@
 import random
 import ./deal
 import ./facts { Subject }
-import ./fixtures { ada, edith, entries, random_job, tess }
+import ./fixtures { ada, edith, entries, random_action, tess }
 import ./house { House, Mishap, decade_count }
 import ./people { Family, Trade }
 
 fn report_of(take house: House, job: Job) -> Text {
   var history = History(house)
   rewrites = history.apply(:do(job))
-  changes(history, job, rewrites).map(line => Text(line[2..])).join("\n")
+  changes(history, :do(job), rewrites).map(line => Text(line[2..])).join("\n")
 }
 
 test "a patched roof is followed all the way to a granddaughter" {
@@ -79,8 +79,8 @@ fn Item.tells(self, history: History, rewrite: Rewrite) -> Bool {
 
 test "merging lines loses no rewrite, and no cause" (seed: Int) {
   var history = copy deal.new_game(seed).history, rng = random.new(seed)
-  for _ in 0..21 {
-    rewrites = history.apply(:do(random_job(history, edit rng)))
+  for _ in 0..40 {
+    rewrites = history.apply(random_action(history, edit rng))
     told = items(history, rewrites)
     expect not told.is_empty() or rewrites.is_empty()
     for rewrite in rewrites {
@@ -116,7 +116,7 @@ fn said_of(name: Str, take house: House, jobs: [Job]) -> List<Text> {
   var history = History(house), lines = List<Text>()
   for job in jobs {
     rewrites = history.apply(:do(job))
-    lines = changes(history, job, rewrites)
+    lines = changes(history, :do(job), rewrites)
   }
 
   entries(lines).filter(entry => entry.contains("s {name} "))
@@ -320,11 +320,11 @@ fn true_accounts(
     )
 }
 
-// Does the job, and checks all that its printed report says about moods.
-fn expect_true_moods(edit history: History, job: Job) {
+// Takes the action, and checks all that its printed report says about moods.
+fn expect_true_moods(edit history: History, action: Action) {
   before = copy history
-  rewrites = history.apply(:do(job))
-  told = entries(changes(history, job, rewrites))
+  rewrites = history.apply(action)
+  told = entries(changes(history, action, rewrites))
   for decade in 0..decade_count {
     for room in Room.all {
       lodger = history.lodger(decade, room) else continue
@@ -348,8 +348,8 @@ fn expect_true_moods(edit history: History, job: Job) {
 
 test "every cause that's given for a complaint or a cure is true, in a dealt house" (seed: Int) {
   var history = copy deal.new_game(seed).history, rng = random.new(seed)
-  for _ in 0..21 {
-    expect_true_moods(edit history, random_job(history, edit rng))
+  for _ in 0..40 {
+    expect_true_moods(edit history, random_action(history, edit rng))
   }
 }
 
@@ -377,10 +377,10 @@ fn crowded_history(edit rng: random.Rng) -> History {
 
 test "and in a crowded one" (seed: Int) {
   var rng = random.new(seed), history = crowded_history(edit rng)
-  for _ in 0..40 {
+  for _ in 0..60 {
     // Most jobs are only imagined, so that the house keeps its troubles.
     var imagined = copy history
-    expect_true_moods(edit imagined, random_job(history, edit rng))
+    expect_true_moods(edit imagined, random_action(history, edit rng))
     if rng.chance(0.2) { history = imagined }
   }
 }

@@ -132,7 +132,7 @@ fn work(edit game: Game, job: Job, edit reply: Reply) {
   }
 
   reply.say("You {report.describe(job)}, for £{job.cost()}.")
-  reply.lines.extend(report.changes(game.history, job, rewrites))
+  reply.lines.extend(report.changes(game.history, :do(job), rewrites))
   reply.lines.extend(report.rent_changes(game.book, rewrites))
   if game.jobs_left == 0 or game.is_won() {
     end_turn(edit game, edit reply)
@@ -151,7 +151,7 @@ fn imagine(game: Game, job: Job, edit reply: Reply) {
   var history = copy game.history
   rewrites = history.apply(:do(job))
   reply.say("Suppose you {report.describe(job)}, for £{job.cost()}.")
-  reply.lines.extend(report.changes(history, job, rewrites))
+  reply.lines.extend(report.changes(history, :do(job), rewrites))
   reply.lines.extend(report.rent_changes(game.book, rewrites))
   reply.say("That would take you from {happy_count(game.history)} happy to {happy_count(history)}.")
 }
