@@ -106,7 +106,7 @@ pub fn random_job(history: History, edit rng: random.Rng) -> Job {
     }
 
     job = Job { decade: rng.below(decade_count), work }
-    if obstacle(history, job) is none { return job }
+    if obstacle(history, :do(job)) is none { return job }
   }
 }
 

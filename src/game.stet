@@ -1,10 +1,11 @@
-// Turns, money, and which jobs the player may do.
+// Turns, money, and which jobs the player may do or undo.
 import ./facts { Topic }
 import ./history {
   History, Rewrite, evictions_stick, granddaughters_follow, lists_every_change, lodgers_belong,
+  standing_after,
 }
 import ./house { Decade, House, Lodger, Part, Plant, Room, generation, has_one_elder_per_family }
-import ./jobs { Job }
+import ./jobs { Action, Job }
 import ./rent { Letting, RentBook, is_listed, lettings }
 
 pub const jobs_per_turn = 3
@@ -12,18 +13,25 @@ pub const savings = 10
 
 pub type Game {
   pub readonly history: History,
+  pub readonly undone: List<Job>,  // once for each time that it was undone
   pub readonly book: RentBook,
   pub readonly purse: Int,
   pub readonly jobs_left: Int,
   pub readonly turns_ended: Int,
   pub readonly turn_limit: Int,
 }
-  // Money only comes from rent that has a receipt, and only goes on jobs that were done.
+  // Money only comes from rent that has a receipt, and only goes on jobs. One that was undone has
+  // been paid for twice, and has taken the time of two.
   claim @purse
-    == savings + @book.receipts.sum(each => each.rent()) - @history.jobs.sum(job => job.cost())
+    == savings
+      + @book.receipts.sum(each => each.rent())
+      - @history.jobs.sum(job => job.cost())
+      - 2 * @undone.sum(job => job.cost())
   claim @purse >= 0
   claim 0 <= @jobs_left <= jobs_per_turn
-  claim @history.jobs.size + @jobs_left <= (@turns_ended + 1) * jobs_per_turn
+  claim @history.jobs.size + 2 * @undone.size + @jobs_left <= (@turns_ended + 1) * jobs_per_turn
+  // No job stands twice, so an undo takes away just one.
+  claim every job in @history.jobs { @history.jobs.count(each => each == job) == 1 }
   claim has_one_elder_per_family(@history.house.lodgers)
   claim every job in @history.jobs { not job.lets_in_stranger(@history.house) }
   // An eviction is of one of the house's people, and isn't too late to cost them their last decade.
@@ -32,9 +40,9 @@ pub type Game {
       @history.house.lodgers.has(lodger) and job.decade <= lodger.until
     }
   }
-  // No job is ever undone.
+  // A job stands until it's undone.
   claim every method {
-    every job in old @history.jobs { @history.jobs.has(job) }
+    every job in old @history.jobs { @history.jobs.has(job) or @undone == old @undone + [job] }
   }
   // No receipt is ever torn up.
   claim every method {
@@ -46,6 +54,7 @@ pub fn Game.new(take house: House, turn_limit: Int) -> Game {
 
   Game {
     history: History(house),
+    undone: [],
     book: RentBook(),
     purse: savings,
     jobs_left: jobs_per_turn,
@@ -77,9 +86,15 @@ pub type Refusal =
   | unfit(Part)
   | taken_by(Lodger)
   | not_living_here(Lodger)
+  | no_such_job
 
-// Why the job makes no sense as history stands, whatever the time and the money.
-pub fn obstacle(history: History, job: Job) -> Refusal? {
+// Why the action makes no sense as history stands, whatever the time and the money.
+pub fn obstacle(history: History, action: Action) -> Refusal? {
+  job = action.job()
+  if action is :undo(_) {
+    return if history.jobs.has(job) { none } else { :no_such_job }
+  }
+
   match job.work {
     :repair(part) => if history.fact(job.decade, :part(part)) is :sound {
       :already_sound(part)
@@ -108,19 +123,20 @@ fn lease_obstacle(history: History, decade: Decade, lodger: Lodger) -> Refusal? 
   none
 }
 
-pub fn Game.refusal(self, job: Job) -> Refusal? {
+pub fn Game.refusal(self, action: Action) -> Refusal? {
   if @is_over() { return :game_over }
   if @jobs_left == 0 { return :no_jobs_left }
-  if obstacle(@history, job) is some(reason) { return reason }
-  if job.cost() > @purse { :too_dear(job.cost(), @purse) } else { none }
+  if obstacle(@history, action) is some(reason) { return reason }
+  cost = action.job().cost()
+  if cost > @purse { :too_dear(cost, @purse) } else { none }
 }
 
-pub fn Game.work(edit self, job: Job) -> List<Rewrite> {
-  proved require not job.lets_in_stranger(@history.house)
-  claim fails == ((old self).refusal(job) is not none)
+pub fn Game.work(edit self, action: Action) -> List<Rewrite> {
+  proved require if action is :do(job) { not job.lets_in_stranger(@history.house) }
+  claim fails == ((old self).refusal(action) is not none)
   claim if fails { identical(self, old self) }
   claim if succeeds {
-    @history.jobs == old @history.jobs + [job]
+    @history.jobs == standing_after(old @history.jobs, action)
       and @jobs_left == old @jobs_left - 1
       and @turns_ended == old @turns_ended
   }
@@ -130,27 +146,31 @@ pub fn Game.work(edit self, job: Job) -> List<Rewrite> {
       and lists_every_change(result, old @history.facts, @history.facts)
   }
 
-  // A job leaves earlier decades alone, and takes its price and no rent.
+  // Doing or undoing a job leaves earlier decades alone, and takes its price and no rent.
   claim every topic: Topic {
-    if topic.decade < job.decade {
+    if topic.decade < action.job().decade {
       @history.fact(topic.decade, topic.subject) == (old @history).fact(topic.decade, topic.subject)
     }
   }
 
   claim if succeeds {
-    @purse == old @purse - job.cost() and identical(@book, old @book)
+    @purse == old @purse - action.job().cost() and identical(@book, old @book)
   }
 
-  if @refusal(job) is some(reason) { fail reason }
+  if @refusal(action) is some(reason) { fail reason }
+  job = action.job()
   prove if job.work is :evict(lodger) {
     @history.house.lodgers.has(lodger) and job.decade <= lodger.until
   } by {
-    if job.work is :evict(lodger) { lodgers_belong(@history, lodger, lodger.room, job.decade) }
+    if action is :do(_) and job.work is :evict(lodger) {
+      lodgers_belong(@history, lodger, lodger.room, job.decade)
+    }
   }
 
   @purse -= job.cost()
   @jobs_left -= 1
-  @history.apply(:do(job))
+  if action is :undo(_) { @undone.push(job) }
+  @history.apply(action)
 }
 
 // Goes round for the rent, and returns what it came to.
@@ -170,8 +190,8 @@ pub fn Game.end_turn(edit self) -> Int {
   rent
 }
 
-// In any game, once a lodger has been evicted, no granddaughter of their family has any room in any
-// decade.
+// In any game, while a lodger's eviction stands, no granddaughter of their family has any room in
+// any decade.
 pub proof fn evicted_lodgers_granddaughter_never_moves_in(
   game: Game,
   elder: Lodger,

@@ -10,7 +10,9 @@ fn small_game() -> Game {
   )
 }
 
-fn Game.try_work(edit self, decade: Decade, work: Work) { _ = @work(Job { decade, work }) }
+fn Game.try_work(edit self, decade: Decade, work: Work) { _ = @work(:do(Job { decade, work })) }
+
+fn Game.try_undo(edit self, decade: Decade, work: Work) { _ = @work(:undo(Job { decade, work })) }
 
 test "a job that makes no sense is refused" {
   var game = small_game()
@@ -54,4 +56,32 @@ test "the game is won when every room is happy in every decade" {
   expect happy_count(game.history) == 17 and not game.is_over()
   game.try_work(5, :repair(:roof))
   expect game.is_won() and game.is_over()
+}
+
+test "an undo takes one of the turn's jobs and the price again, and can't be repeated" {
+  var game = small_game()
+  game.try_work(0, :plant(:roses))
+  expect game.try_undo(1, :plant(:roses)) fails :no_such_job
+  game.try_undo(0, :plant(:roses))
+  expect game.try_undo(0, :plant(:roses)) fails :no_such_job
+  expect game.purse == savings - 2 - 2 and game.jobs_left == 1
+
+  game.try_work(0, :plant(:roses))
+  expect game.try_undo(0, :plant(:roses)) fails :no_jobs_left
+}
+
+test "an undo that's too dear costs nothing" {
+  var game = small_game()
+  game.try_work(2, :repair(:walls))
+  expect game.try_undo(2, :repair(:walls)) fails :too_dear(8, 2)
+  expect game.purse == 2 and game.jobs_left == 2 and game.history.jobs.size == 1
+}
+
+test "a lodger can be given a lease once their eviction is undone" {
+  var game = Game(House { lodgers: [ada], mishaps: [Mishap { decade: 0, part: :boiler }] }, 2)
+  game.try_work(0, :evict(ada))
+  expect game.try_work(1, :lease(ada)) fails :was_evicted(_)
+  game.try_undo(0, :evict(ada))
+  game.try_work(1, :lease(ada))
+  expect game.history.lodger(1, :attic) == ada
 }

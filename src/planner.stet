@@ -55,12 +55,12 @@ fn extended(take plan: Plan, job: Job) -> Plan? {
     carries_on(next.game, old plan.game) and next.game.turns_ended < next.game.turn_limit
   }
 
-  if plan.game.refusal(job) is some(:no_jobs_left | :too_dear(_, _)) {
+  if plan.game.refusal(:do(job)) is some(:no_jobs_left | :too_dear(_, _)) {
     _ = plan.game.end_turn()
     plan.steps.push(:end_turn)
   }
 
-  _ = plan.game.work(job) catch _ { return none }
+  _ = plan.game.work(:do(job)) catch _ { return none }
   plan.steps.push(:work(job))
   plan
 }

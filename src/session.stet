@@ -51,6 +51,8 @@ const rules = """
   however often you rewrite who lived there.
   """
 
+const no_such_job = "You have no such job to undo. Type jobs for a list."
+
 pub data Reply { lines: List<Text> = [], is_last: Bool = false }
 
 fn Reply.say(edit self, text: Str) { @lines.extend(paragraph(text)) }
@@ -91,7 +93,7 @@ pub fn respond(edit game: Game, line: Str) -> Reply {
   // Only ending the turn, or a job that isn't refused, changes the game.
   claim identical(game, old game)
     or (command.parse(line, old game.history.house) returns request and match request {
-      :work(job) => (old game).refusal(job) is none
+      :work(job) => (old game).refusal(:do(job)) is none
       :end_turn => true
       else => false
     })
@@ -126,7 +128,7 @@ pub fn respond(edit game: Game, line: Str) -> Reply {
 fn work(edit game: Game, job: Job, edit reply: Reply) {
   proved require not job.lets_in_stranger(game.history.house)
 
-  rewrites = game.work(job) catch refusal {
+  rewrites = game.work(:do(job)) catch refusal {
     reply.say(excuse(job, refusal))
     return
   }
@@ -143,7 +145,7 @@ fn work(edit game: Game, job: Job, edit reply: Reply) {
 
 // Tries the job on a copy of history, whether or not the player can afford it.
 fn imagine(game: Game, job: Job, edit reply: Reply) {
-  if obstacle(game.history, job) is some(refusal) {
+  if obstacle(game.history, :do(job)) is some(refusal) {
     reply.say(excuse(job, refusal))
     return
   }
@@ -182,6 +184,7 @@ fn excuse(job: Job, refusal: Refusal) -> Text {
     :unfit(part) => "Nobody can live there in the {when} until you repair {part.title}."
     :taken_by(lodger) => "{first_name(lodger)} already has the {lodger.room.name} in the {when}."
     :not_living_here(lodger) => "{first_name(lodger)} doesn't live here in the {when}."
+    :no_such_job => no_such_job
   }
 }
 

@@ -124,7 +124,7 @@ test "a lodger is only listed as evicted while an eviction stands" {
 test "the rent book shows what's collected, due and held back" {
   var game = Game(small_history().house, 3)
   _ = game.end_turn()
-  _ = game.work(Job { decade: 0, work: :lease(cecil) })
+  _ = game.work(:do(Job { decade: 0, work: :lease(cecil) }))
   expect rent_book(game)[..3].join("\n") == """
            Attic           Parlour            Cellar
     1920s  £2 collected    £3 due from Cecil  £1 unlet
