@@ -3,7 +3,7 @@
 import random { Rng }
 import ./deal
 import ./facts { Fact, Subject, Topic }
-import ./fixtures { entries, random_action, random_job, stay_of, tangled_house }
+import ./fixtures { entries, random_action, stay_of, tangled_house }
 import ./game { Game }
 import ./history { History }
 import ./house { Decade, Lodger, Mishap, Part, Plant, Room }
@@ -410,13 +410,19 @@ fn price(job: Job) -> Int {
   by_decade[job.decade]
 }
 
-// Imagines a job, and then tries it. Returns the answer to that.
-fn audit_job(edit game: Game, edit ledger: Ledger, job: Job) -> List<Text> {
+// Imagines an action, and then tries it. Returns the answer to that.
+fn audit_action(edit game: Game, edit ledger: Ledger, action: Action) -> List<Text> {
   var after = copy game.history
-  _ = after.apply(:do(job))
-  change = Change { action: :do(job), before: copy game.history, after }
+  _ = after.apply(action)
+  change = Change { action, before: copy game.history, after }
 
-  typed = report.describe(job)
+  job = action.job()
+  var typed = report.describe(job), told = report.describe(job)
+  if action is :undo(_) {
+    typed = if game.history.jobs.last() == job { "undo" } else { "undo {typed}" }
+    told = "go back and don't {told}"
+  }
+
   expect_true_answer(change, ledger.collected, session.respond(edit game, "imagine {typed}").lines)
 
   answer = session.respond(edit game, typed).lines
@@ -424,7 +430,7 @@ fn audit_job(edit game: Game, edit ledger: Ledger, job: Job) -> List<Text> {
     expect answer[0].starts_with("That costs £{price(job)}, and you have £{ledger.purse}.")
     expect game.history.facts == change.before.facts
   } else {
-    expect answer[0] == "You {typed}, for £{price(job)}."
+    expect answer[0] == "You {told}, for £{price(job)}."
     expect game.history.facts == change.after.facts
     expect_true_answer(change, ledger.collected, answer)
     ledger.purse -= price(job)
@@ -442,7 +448,7 @@ fn audit_game(take game: Game, turns: Int, edit rng: Rng) {
     answer = if is_ending {
       session.respond(edit game, "end").lines
     } else {
-      audit_job(edit game, edit ledger, random_job(game.history, edit rng))
+      audit_action(edit game, edit ledger, random_action(game.history, edit rng))
     }
 
     happy = happy_rooms(game.history)

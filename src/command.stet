@@ -6,6 +6,8 @@ import ./words { first_name }
 pub type Command =
   | work(Job)
   | imagine(Job)
+  | undo(Job?)  // With none, it's the latest job that stands.
+  | imagine_undo(Job?)
   | hint
   | end_turn
   | house
@@ -38,6 +40,10 @@ pub fn parse(line: Str, house: House) -> Command {
     ["end"] | ["end", "turn"] => :end_turn
     ["house"] | ["look"] => :house
     ["look", when] | ["look", "at", when] => :look(parse_decade(when))
+    ["undo"] if is_bare_undo(lower, rooms) => :undo(none)
+    ["undo", ..] => :undo(parse_job(words[1..], rooms, house))
+    ["imagine", "undo"] if is_bare_undo(lower, rooms) => :imagine_undo(none)
+    ["imagine", "undo", ..] => :imagine_undo(parse_job(words[2..], rooms, house))
     ["imagine", ..] => :imagine(parse_job(words[1..], rooms, house))
     ["hint"] => :hint
     ["people"] => :people
@@ -47,6 +53,11 @@ pub fn parse(line: Str, house: House) -> Command {
     ["quit"] => :quit
     else => :work(parse_job(words, rooms, house))
   }
+}
+
+// Fillers and rooms count here, since "undo the tree" or "undo attic" may not mean the latest job.
+fn is_bare_undo(line: Str, rooms: [Room]) -> Bool {
+  rooms.is_empty() and line.words().last() == "undo"
 }
 
 fn parse_job(words: [Str], rooms: [Room], house: House) -> Job {

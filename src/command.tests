@@ -11,6 +11,8 @@ test "a job can be typed tersely or in full" {
 test "every job can be typed as the game words it" (decade: Decade, part: Part, plant: Plant) {
   job = Job { decade, work: each(Work.repair(part), :plant(plant), :lease(ada), :evict(tess)) }
   expect read(report.describe(job)) == :work(job)
+  expect read("undo {report.describe(job)}") == :undo(job)
+  expect read("imagine undo {report.describe(job)}") == :imagine_undo(job)
 }
 
 test "a job isn't done in another room than the one that's named" {
@@ -52,6 +54,22 @@ test "a mistake says which word is wrong" {
   expect read(each("lease", "evict cecil 1920")) fails :which_lodger
 }
 
+test "undo needs no job" {
+  line = each("undo", " UNDO ")
+  expect read(line) == :undo(none) and read("imagine {line}") == :imagine_undo(none)
+}
+
+test "but whatever follows it is read as a job, with the same mistakes" {
+  verb = each("undo", "imagine undo")
+  rest = each("dance", "undo", "end", "the tree", "attic", "imagine plant roses 1920")
+  expect read("{verb} {rest}") fails :unknown_command
+  expect read("{verb} repair door 1920") fails :which_part
+  expect read("{verb} plant oak 1920") fails :which_plant
+  expect read("{verb} evict cecil 1920") fails :which_lodger
+  expect read("{verb} plant roses") fails :which_decade
+  expect read("{verb} repair attic floor 1940") fails :wrong_room
+}
+
 test "no line makes the parser panic" (line: Text, when: Text) {
-  _ = read(each(line, "plant roses {when}")) catch _ {}
+  _ = read(each(line, "undo {line}", "plant roses {when}")) catch _ {}
 }

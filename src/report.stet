@@ -20,6 +20,12 @@ pub fn describe(job: Job) -> Text {
   "{work} in the {decade_name(job.decade)}"
 }
 
+// Such as "go back and don't plant a poplar in the 1920s, for £2".
+pub fn headline(action: Action) -> Text {
+  lead = if action is :undo(_) { "go back and don't " } else { "" }
+  "{lead}{describe(action.job())}, for £{action.job().cost()}"
+}
+
 fn deed(action: Action) -> Str {
   :do(job) = action else return "of your undoing"
   match job.work {

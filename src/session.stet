@@ -2,7 +2,7 @@
 import ./command
 import ./deal { par }
 import ./game { Game, Refusal, happy_count, jobs_per_turn, obstacle }
-import ./jobs { Job }
+import ./jobs { Action, Job }
 import ./planner
 import ./rent { lettings }
 import ./report
@@ -86,14 +86,23 @@ pub fn welcome(game: Game, number: Int) -> Reply {
 }
 
 pub fn respond(edit game: Game, line: Str) -> Reply {
-  // Nothing that's typed undoes a job or loses a receipt.
-  claim every job in old game.history.jobs { game.history.jobs.has(job) }
+  // A job stands until the player types an undo that means that very job.
+  claim every job in old game.history.jobs {
+    game.history.jobs.has(job)
+      or (command.parse(line, old game.history.house) returns request
+        and request is :undo(named)
+        and (named else (old game.history.jobs).last()) == job)
+  }
+
+  // Nothing that's typed loses a receipt.
   claim every letting in old game.book.receipts { game.book.receipts.has(letting) }
 
-  // Only ending the turn, or a job that isn't refused, changes the game.
+  // Only ending the turn, or a job or an undo that isn't refused, changes the game.
   claim identical(game, old game)
     or (command.parse(line, old game.history.house) returns request and match request {
       :work(job) => (old game).refusal(:do(job)) is none
+      :undo(named) =>
+        undoing(old game, named) is some(action) and (old game).refusal(action) is none
       :end_turn => true
       else => false
     })
@@ -106,8 +115,12 @@ pub fn respond(edit game: Game, line: Str) -> Reply {
   }
 
   match request {
-    :work(job) => work(edit game, job, edit reply)
-    :imagine(job) => imagine(game, job, edit reply)
+    :work(job) => work(edit game, :do(job), edit reply)
+    :imagine(job) => imagine(game, :do(job), edit reply)
+    :undo(named) if undoing(game, named) is some(action) => work(edit game, action, edit reply)
+    :imagine_undo(named) if undoing(game, named) is some(action) =>
+      imagine(game, action, edit reply)
+    :undo(_) | :imagine_undo(_) => reply.say(no_such_job)
     :hint => reply.say(hint(game))
     :end_turn => end_turn(edit game, edit reply)
     :house => {
@@ -125,16 +138,19 @@ pub fn respond(edit game: Game, line: Str) -> Reply {
   reply
 }
 
-fn work(edit game: Game, job: Job, edit reply: Reply) {
-  proved require not job.lets_in_stranger(game.history.house)
+// The undoing of the job that's named, or else of the latest that stands, if any does.
+fn undoing(game: Game, named: Job?) -> Action? { :undo(try (named else game.history.jobs.last())) }
 
-  rewrites = game.work(:do(job)) catch refusal {
-    reply.say(excuse(job, refusal))
+fn work(edit game: Game, action: Action, edit reply: Reply) {
+  proved require if action is :do(job) { not job.lets_in_stranger(game.history.house) }
+
+  rewrites = game.work(action) catch refusal {
+    reply.say(excuse(action.job(), refusal))
     return
   }
 
-  reply.say("You {report.describe(job)}, for £{job.cost()}.")
-  reply.lines.extend(report.changes(game.history, :do(job), rewrites))
+  reply.say("You {report.headline(action)}.")
+  reply.lines.extend(report.changes(game.history, action, rewrites))
   reply.lines.extend(report.rent_changes(game.book, rewrites))
   if game.jobs_left == 0 or game.is_won() {
     end_turn(edit game, edit reply)
@@ -143,17 +159,17 @@ fn work(edit game: Game, job: Job, edit reply: Reply) {
   }
 }
 
-// Tries the job on a copy of history, whether or not the player can afford it.
-fn imagine(game: Game, job: Job, edit reply: Reply) {
-  if obstacle(game.history, :do(job)) is some(refusal) {
-    reply.say(excuse(job, refusal))
+// Tries the action on a copy of history, whether or not the player can afford it.
+fn imagine(game: Game, action: Action, edit reply: Reply) {
+  if obstacle(game.history, action) is some(refusal) {
+    reply.say(excuse(action.job(), refusal))
     return
   }
 
   var history = copy game.history
-  rewrites = history.apply(:do(job))
-  reply.say("Suppose you {report.describe(job)}, for £{job.cost()}.")
-  reply.lines.extend(report.changes(history, :do(job), rewrites))
+  rewrites = history.apply(action)
+  reply.say("Suppose you {report.headline(action)}.")
+  reply.lines.extend(report.changes(history, action, rewrites))
   reply.lines.extend(report.rent_changes(game.book, rewrites))
   reply.say("That would take you from {happy_count(game.history)} happy to {happy_count(history)}.")
 }

@@ -1,6 +1,7 @@
 import random
 import ./fixtures { ada, random_job, tess }
-import ./house { House }
+import ./house { House, Lodger, Mishap, Room }
+import ./people { Family }
 
 fn answer(edit game: Game, line: Str) -> Text { respond(edit game, line).lines.join(" ") }
 
@@ -31,6 +32,28 @@ test "imagining a job reports it, and changes nothing" {
   expect game.purse == before.purse and game.jobs_left == 3
 }
 
+test "with no job standing, there's nothing to undo or to imagine undone" {
+  var game = Game(House { lodgers: [ada] }, 3)
+  line = each("undo", "imagine undo", "undo evict ada 1920", "imagine undo evict ada 1920")
+  expect answer(edit game, line) == "You have no such job to undo. Type jobs for a list."
+  expect game.purse == 10 and game.jobs_left == 3
+}
+
+test "a second undo takes back the job before, and not the first undo" {
+  var game = Game(House { lodgers: [ada] }, 3)
+  for line in ["plant roses 1920", "plant apple 1920", "undo"] { _ = answer(edit game, line) }
+  expect answer(edit game, "undo").starts_with("You go back and don't plant roses in the 1920s")
+  expect game.history.jobs == []
+}
+
+test "an undo can win the game" {
+  lodgers = Room.all.map(room => Lodger { ..ada, family: Family.all[Int(room)], room, until: 5 })
+  var game = Game(House { lodgers, mishaps: [Mishap { decade: 5, part: :roof }] }, 2)
+  for line in ["plant poplar 1920", "end", "repair roof 1970"] { _ = answer(edit game, line) }
+  reply = respond(edit game, "undo plant poplar 1920")
+  expect reply.is_last and reply.lines.join(" ").contains("You win, in 2 turns")
+}
+
 test "the hint admits it when it sees no way to win" {
   var game = Game(House {}, 3)
   expect answer(edit game, "hint").starts_with("The house is silent")
@@ -48,6 +71,8 @@ test "in a careless game, the rent that's announced is paid once and every line 
       job,
       job,
       "imagine {job}",
+      "undo",
+      "imagine undo",
       look,
       "end",
       "book",
@@ -216,5 +241,88 @@ test "a job is blamed for a complaint that hides an older one" {
                  rotten in the 1960s.
 
     Turn 1 of 7 | 1 job left | £5, and £2 due | 1 of 18 happy
+    """
+}
+
+test "undoing a job and doing it again doesn't bring its rent in twice" {
+  typed = ["repair boiler 1930", "end", "undo repair boiler 1930", "repair boiler 1930"]
+  expect transcript(1, typed) == """
+    You repair the boiler in the 1930s, for £4.
+      1930s-70s  The boiler works, because of your repair.
+      1930s      Vera is happy, because the boiler works in the 1930s.
+      1940s-70s  The parlour walls are dry, because the boiler works in the
+                 1930s-60s.
+      1960s      Vera's granddaughter Penny moves into the parlour, because Vera is
+                 happy in the 1930s. Mood: short of birds to watch.
+      Rent book  Now due: 1930s parlour £4.
+
+    Turn 1 of 7 | 2 jobs left | £6, and £10 due | 4 of 18 happy
+
+    Turn 1 is over. You go round the decades, and collect £10.
+
+           Attic      Parlour   Cellar   Broken       Garden
+    1920s  :) Walter  :) Vera   :) Saul
+    1930s  :( Walter  :) Vera   empty    roof drains
+    1940s  ruined     empty     ruined   roof drains
+    1950s  ruined     empty     ruined   roof drains
+    1960s  ruined     :( Penny  ruined   roof drains
+    1970s  ruined     empty     ruined   roof drains
+
+    Turn 2 of 7 | 3 jobs left | £16, and £0 due | 4 of 18 happy
+
+    You go back and don't repair the boiler in the 1930s, for £4.
+      1930s-70s  The boiler is dead, because of your undoing.
+      1930s      Vera is cold, because the boiler is dead in the 1930s.
+      1940s-70s  The parlour walls are mouldy, because the boiler is dead in the
+                 1930s.
+      1960s      Vera's granddaughter Penny never moves into the parlour, because
+                 the parlour walls are mouldy in the 1960s.
+
+    Turn 2 of 7 | 2 jobs left | £12, and £0 due | 3 of 18 happy
+
+    You repair the boiler in the 1930s, for £4.
+      1930s-70s  The boiler works, because of your repair.
+      1930s      Vera is happy, because the boiler works in the 1930s.
+      1940s-70s  The parlour walls are dry, because the boiler works in the
+                 1930s-60s.
+      1960s      Vera's granddaughter Penny moves into the parlour, because Vera is
+                 happy in the 1930s. Mood: short of birds to watch.
+      Rent book  Collected before, so not due again: 1930s parlour £4.
+
+    Turn 2 of 7 | 1 job left | £8, and £0 due | 4 of 18 happy
+    """
+}
+
+test "an undo that's too dear is refused, but can be imagined" {
+  typed = [
+    "repair floor 1940",
+    "undo",
+    "undo repair floor 1950",
+    "imagine undo repair floor 1940",
+    "house",
+  ]
+  expect transcript(1, typed) == """
+    You repair the cellar floor in the 1940s, for £8.
+      1940s      The cellar floor is solid, because of your repair.
+
+    Turn 1 of 7 | 2 jobs left | £2, and £6 due | 3 of 18 happy
+
+    That costs £8, and you have £2. Rent comes in when the turn ends.
+
+    You have no such job to undo. Type jobs for a list.
+
+    Suppose you go back and don't repair the cellar floor in the 1940s, for £8.
+      1940s      The cellar floor is rotten, because of your undoing.
+    That would take you from 3 happy to 3.
+
+           Attic      Parlour  Cellar   Broken              Garden
+    1920s  :) Walter  :) Vera  :) Saul
+    1930s  :( Walter  :( Vera  empty    roof boiler drains
+    1940s  ruined     ruined   empty    roof boiler drains
+    1950s  ruined     ruined   ruined   roof boiler drains
+    1960s  ruined     ruined   ruined   roof boiler drains
+    1970s  ruined     ruined   ruined   roof boiler drains
+
+    Turn 1 of 7 | 2 jobs left | £2, and £6 due | 3 of 18 happy
     """
 }
