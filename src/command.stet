@@ -14,6 +14,7 @@ pub type Command =
   | look(Decade)
   | people
   | book
+  | jobs
   | rules
   | help
   | quit
@@ -48,6 +49,7 @@ pub fn parse(line: Str, house: House) -> Command {
     ["hint"] => :hint
     ["people"] => :people
     ["book"] | ["rent"] | ["rent", "book"] => :book
+    ["jobs"] => :jobs
     ["rules"] => :rules
     ["help"] | ["?"] => :help
     ["quit"] => :quit

@@ -130,6 +130,7 @@ pub fn respond(edit game: Game, line: Str) -> Reply {
     :look(decade) => reply.show(views.decade_in_full(game.history, decade))
     :people => reply.show(views.people(game.history))
     :book => reply.show(views.rent_book(game))
+    :jobs => reply.show(views.standing_jobs(game.history))
     :rules => reply.show(page(rules))
     :help => reply.show(page(commands))
     :quit => reply.is_last = true

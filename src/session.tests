@@ -76,6 +76,7 @@ test "in a careless game, the rent that's announced is paid once and every line 
       look,
       "end",
       "book",
+      "jobs",
       "people",
       "house",
       "help",
@@ -324,5 +325,145 @@ test "an undo that's too dear is refused, but can be imagined" {
     1970s  ruined     ruined   ruined   roof boiler drains
 
     Turn 1 of 7 | 2 jobs left | £2, and £6 due | 3 of 18 happy
+    """
+}
+
+test "undoing an eviction brings back the lodger, the granddaughter and the rent" {
+  typed = ["repair boiler 1930", "evict vera 1930", "end", "undo evict vera 1930", "jobs"]
+  expect transcript(1, typed) == """
+    You repair the boiler in the 1930s, for £4.
+      1930s-70s  The boiler works, because of your repair.
+      1930s      Vera is happy, because the boiler works in the 1930s.
+      1940s-70s  The parlour walls are dry, because the boiler works in the
+                 1930s-60s.
+      1960s      Vera's granddaughter Penny moves into the parlour, because Vera is
+                 happy in the 1930s. Mood: short of birds to watch.
+      Rent book  Now due: 1930s parlour £4.
+
+    Turn 1 of 7 | 2 jobs left | £6, and £10 due | 4 of 18 happy
+
+    You evict Vera in the 1930s, for £4.
+      1930s      The parlour stands empty without Vera, because of your eviction.
+      1960s      Vera's granddaughter Penny never moves into the parlour, because
+                 the parlour stands empty without Vera in the 1930s.
+      Rent book  No longer due: 1930s parlour £4.
+
+    Turn 1 of 7 | 1 job left | £2, and £6 due | 3 of 18 happy
+
+    Turn 1 is over. You go round the decades, and collect £6.
+
+           Attic      Parlour  Cellar   Broken       Garden
+    1920s  :) Walter  :) Vera  :) Saul
+    1930s  :( Walter  empty    empty    roof drains
+    1940s  ruined     empty    ruined   roof drains
+    1950s  ruined     empty    ruined   roof drains
+    1960s  ruined     empty    ruined   roof drains
+    1970s  ruined     empty    ruined   roof drains
+
+    Turn 2 of 7 | 3 jobs left | £8, and £0 due | 3 of 18 happy
+
+    You go back and don't evict Vera in the 1930s, for £4.
+      1930s      Vera stays on in the parlour, because of your undoing. Mood:
+                 happy.
+      1960s      Vera's granddaughter Penny moves into the parlour, because Vera is
+                 happy in the 1930s. Mood: short of birds to watch.
+      Rent book  Now due: 1930s parlour £4.
+
+    Turn 2 of 7 | 2 jobs left | £4, and £4 due | 4 of 18 happy
+
+    Repair the boiler in the 1930s, £4.
+    """
+}
+
+test "an undo can end the turn, and leaves a lease standing that it makes pointless" {
+  typed = ["repair roof 1930", "lease ada 1940", "undo repair roof 1930", "jobs", "undo"]
+  expect transcript(1, typed) == """
+    You repair the roof in the 1930s, for £4.
+      1930s-40s  The roof is watertight, because of your repair.
+      1930s      Walter is happy, because the roof is watertight in the 1930s.
+      1940s-50s  The attic ceiling holds, because the roof is watertight in the
+                 1930s-40s.
+      Rent book  Now due: 1930s attic £3.
+
+    Turn 1 of 7 | 2 jobs left | £6, and £9 due | 4 of 18 happy
+
+    You lease the attic to Ada in the 1940s, for £1.
+      1940s      Ada moves into the attic, because of your lease. Mood: sick of the
+                 drains.
+
+    Turn 1 of 7 | 1 job left | £5, and £9 due | 4 of 18 happy
+
+    You go back and don't repair the roof in the 1930s, for £4.
+      1930s-40s  The roof leaks, because of your undoing.
+      1930s      Walter is dripped on, because the roof leaks in the 1930s.
+      1940s-50s  The attic ceiling is down, because the roof leaks in the 1930s.
+      1940s      The attic stands empty without Ada, because the attic ceiling is
+                 down in the 1940s.
+      Rent book  No longer due: 1930s attic £3.
+
+    Turn 1 is over. You go round the decades, and collect £6.
+
+           Attic      Parlour  Cellar   Broken              Garden
+    1920s  :) Walter  :) Vera  :) Saul
+    1930s  :( Walter  :( Vera  empty    roof boiler drains
+    1940s  ruined     ruined   ruined   roof boiler drains
+    1950s  ruined     ruined   ruined   roof boiler drains
+    1960s  ruined     ruined   ruined   roof boiler drains
+    1970s  ruined     ruined   ruined   roof boiler drains
+
+    Turn 2 of 7 | 3 jobs left | £7, and £0 due | 3 of 18 happy
+
+    Lease the attic to Ada in the 1940s, £1. It makes no difference now.
+
+    You go back and don't lease the attic to Ada in the 1940s, for £1.
+
+    Turn 2 of 7 | 2 jobs left | £6, and £0 due | 3 of 18 happy
+    """
+}
+
+test "an undone eviction lets the first of two leases have the room" {
+  typed = [
+    "lease oskar 1930",
+    "evict oskar 1930",
+    "lease hugo 1930",
+    "undo evict oskar 1930",
+    "jobs",
+  ]
+  expect transcript(1, typed) == """
+    You lease the cellar to Oskar in the 1930s, for £1.
+      1930s      Oskar moves into the cellar, because of your lease. Mood: sick of
+                 the drains.
+
+    Turn 1 of 7 | 2 jobs left | £9, and £6 due | 3 of 18 happy
+
+    You evict Oskar in the 1930s, for £4.
+      1930s      Oskar never moves into the cellar, because of your eviction.
+
+    Turn 1 of 7 | 1 job left | £5, and £6 due | 3 of 18 happy
+
+    You lease the cellar to Hugo in the 1930s, for £1.
+      1930s      Hugo moves into the cellar, because of your lease. Mood: sick of
+                 the drains.
+
+    Turn 1 is over. You go round the decades, and collect £6.
+
+           Attic      Parlour  Cellar   Broken              Garden
+    1920s  :) Walter  :) Vera  :) Saul
+    1930s  :( Walter  :( Vera  :( Hugo  roof boiler drains
+    1940s  ruined     ruined   ruined   roof boiler drains
+    1950s  ruined     ruined   ruined   roof boiler drains
+    1960s  ruined     ruined   ruined   roof boiler drains
+    1970s  ruined     ruined   ruined   roof boiler drains
+
+    Turn 2 of 7 | 3 jobs left | £10, and £0 due | 3 of 18 happy
+
+    You go back and don't evict Oskar in the 1930s, for £4.
+      1930s      Oskar has the cellar in place of Hugo, because of your undoing.
+                 Mood: sick of the drains.
+
+    Turn 2 of 7 | 2 jobs left | £6, and £0 due | 3 of 18 happy
+
+    Lease the cellar to Oskar in the 1930s, £1.
+    Lease the cellar to Hugo in the 1930s, £1. It makes no difference now.
     """
 }

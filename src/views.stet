@@ -72,6 +72,19 @@ fn rent_cell(game: Game, letting: Letting) -> Text {
   "{amount} {if letting.is_happy(game.history) { "due from" } else { "held by" }} {first_name(lodger)}"
 }
 
+pub fn standing_jobs(history: History) -> List<Text> {
+  if history.jobs.is_empty() { return ["No jobs stand."] }
+  history.jobs.map(job => {
+    remark = if makes_a_difference(history, job) { "" } else { " It makes no difference now." }
+    "{capitalized(report.describe(job))}, £{job.cost()}.{remark}"
+  })
+}
+
+fn makes_a_difference(history: History, job: Job) -> Bool {
+  var without = copy history
+  not without.apply(:undo(job)).is_empty()
+}
+
 // Everyone who may ever come to the door, by the room that they're after.
 pub fn people(history: History) -> List<Text> {
   var rows = List<List<Text>>()

@@ -139,3 +139,16 @@ test "an evicted lodger's notes fit on the line" {
   _ = history.apply(:do(Job { decade: 0, work: :evict(each(vicar, heir)) }))
   expect people(history).filter(line => line.char_count() >= 80) == []
 }
+
+test "a job that another has made pointless is listed so, until it matters again" {
+  var history = small_history()
+  (early, late) = (Job { decade: 0, work: :evict(ada) }, Job { decade: 1, work: :evict(ada) })
+  for job in [late, early] { _ = history.apply(:do(job)) }
+  expect standing_jobs(history)
+    == ["Evict Ada in the 1930s, £4. It makes no difference now.", "Evict Ada in the 1920s, £3."]
+
+  _ = history.apply(:undo(early))
+  expect standing_jobs(history) == ["Evict Ada in the 1930s, £4."]
+  _ = history.apply(:undo(late))
+  expect standing_jobs(history) == ["No jobs stand."]
+}
