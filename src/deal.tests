@@ -3,7 +3,7 @@ test "a house can be won, by doing what the plan says" (number: Int) {
   plan = find_plan(game) else panic("there's a plan")
   for step in plan.steps {
     match step {
-      :work(job) => _ = game.work(:do(job))
+      :work(action) => _ = game.work(action)
       :end_turn => _ = game.end_turn()
     }
   }

@@ -3,17 +3,18 @@
 import ./game { Game, happy_count }
 import ./history { History }
 import ./house { Decade, Plant }
-import ./jobs { Job, Work }
+import ./jobs { Action, Job, Work }
 import ./people { Want }
 import ./rent { Letting, lettings }
 
 const lines_followed = 24
 
-pub type Step = work(Job) | end_turn
+pub type Step = work(Action) | end_turn
 
 // Some steps, and the game that they lead to.
 pub data Plan { steps: List<Step>, game: Game }
 
+// A plan that undoes nothing.
 pub fn find_plan(game: Game) -> Plan? {
   claim if result is some(plan) { plan.game.is_won() and carries_on(plan.game, game) }
 
@@ -27,7 +28,7 @@ pub fn find_plan(game: Game) -> Plan? {
     var longer = List<Plan>()
     for plan in plans {
       for job in ideas(plan.game.history) {
-        if extended(copy plan, job) is some(next) { longer.push(next) }
+        if extended(copy plan, :do(job)) is some(next) { longer.push(next) }
       }
     }
 
@@ -41,6 +42,19 @@ pub fn find_plan(game: Game) -> Plan? {
   none
 }
 
+// A plan that first undoes one job, which is the latest that it can win without.
+pub fn find_plan_with_undo(game: Game) -> Plan? {
+  claim if result is some(plan) { plan.game.is_won() and carries_on(plan.game, game) }
+
+  for job in reverse game.history.jobs {
+    start = extended(Plan { steps: [], game: copy game }, :undo(job)) else continue
+    rest = find_plan(start.game) else continue
+    return Plan { steps: start.steps + rest.steps, game: rest.game }
+  }
+
+  none
+}
+
 // Whether the later game is in the same house, and hasn't gone past the last turn.
 pub spec fn carries_on(later: Game, game: Game) -> Bool {
   later.history.house == game.history.house
@@ -48,20 +62,20 @@ pub spec fn carries_on(later: Game, game: Game) -> Bool {
     and (later.turns_ended < game.turn_limit or later.turns_ended == game.turns_ended)
 }
 
-// Adds the job to the plan, first ending the turn if there's no time or money for it.
-fn extended(take plan: Plan, job: Job) -> Plan? {
-  proved require not job.lets_in_stranger(plan.game.history.house)
+// Adds the action to the plan, first ending the turn if there's no time or money for it.
+fn extended(take plan: Plan, action: Action) -> Plan? {
+  proved require if action is :do(job) { not job.lets_in_stranger(plan.game.history.house) }
   claim if result is some(next) {
     carries_on(next.game, old plan.game) and next.game.turns_ended < next.game.turn_limit
   }
 
-  if plan.game.refusal(:do(job)) is some(:no_jobs_left | :too_dear(_, _)) {
+  if plan.game.refusal(action) is some(:no_jobs_left | :too_dear(_, _)) {
     _ = plan.game.end_turn()
     plan.steps.push(:end_turn)
   }
 
-  _ = plan.game.work(:do(job)) catch _ { return none }
-  plan.steps.push(:work(job))
+  _ = plan.game.work(action) catch _ { return none }
+  plan.steps.push(:work(action))
   plan
 }
 

@@ -1,4 +1,6 @@
-import ./fixtures { ada, cecil, edith }
+import random
+import ./deal
+import ./fixtures { ada, cecil, edith, random_job }
 import ./house { House, Lodger, Mishap }
 
 const downstairs: List<Lodger> = [
@@ -15,13 +17,41 @@ test "the plan plants a tree a decade before it's wanted" {
 
   plan = find_plan(Game(house, 1)) else panic("there's a plan")
   expect plan.steps == [
-    :work(Job { decade: 0, work: :repair(:boiler) }),
-    :work(Job { decade: 4, work: :lease(baker) }),
-    :work(Job { decade: 3, work: :plant(:apple) }),
+    :work(:do(Job { decade: 0, work: :repair(:boiler) })),
+    :work(:do(Job { decade: 4, work: :lease(baker) })),
+    :work(:do(Job { decade: 3, work: :plant(:apple) })),
   ]
 }
 
 test "there's no plan if the only neighbours can't get on" {
   house = House { lodgers: downstairs + [Lodger { ..edith, from: 0, until: 5 }] }
   expect find_plan(Game(house, 9)) is none
+}
+
+test "of two undos that would each win, the plan takes the later job's" {
+  rival = Lodger { ..ada, family: :hart, until: 5 }
+  attic = [Lodger { ..ada, until: 5 }, rival]
+  house = House { lodgers: downstairs + attic, mishaps: [Mishap { decade: 5, part: :roof }] }
+  var game = Game(house, 2)
+  for lodger in attic { _ = game.work(:do(Job { decade: 0, work: :evict(lodger) })) }
+
+  plan = find_plan_with_undo(game) else panic("there's a plan")
+  expect plan.steps[0] == :work(:undo(Job { decade: 0, work: :evict(rival) }))
+}
+
+test "a plan that begins with an undo really wins" (seed: Int) {
+  var game = deal.new_game(seed), rng = random.new(seed)
+  for _ in 0..3 {
+    _ = game.work(:do(random_job(game.history, edit rng))) catch :too_dear(_, _) { continue }
+  }
+
+  plan = find_plan_with_undo(game) else return
+  for step in plan.steps {
+    match step {
+      :work(action) => _ = game.work(action)
+      :end_turn => _ = game.end_turn()
+    }
+  }
+
+  expect game.is_won()
 }

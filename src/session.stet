@@ -176,11 +176,13 @@ fn imagine(game: Game, action: Action, edit reply: Reply) {
 }
 
 fn hint(game: Game) -> Text {
-  step = planner.find_plan(game)?.steps.first()
+  plan = planner.find_plan(game) else planner.find_plan_with_undo(game)
+  step = plan?.steps.first()
     else return "The house is silent. It can see no way to win from here, though there may be one."
 
   match step {
-    :work(job) => "The pipes knock out a message: {report.describe(job)}."
+    :work(:do(job)) => "The pipes knock out a message: {report.describe(job)}."
+    :work(:undo(job)) => "The pipes knock out a message: undo {report.describe(job)}."
     :end_turn => "The pipes knock out a message: end turn."
   }
 }

@@ -46,10 +46,17 @@ test "a second undo takes back the job before, and not the first undo" {
   expect game.history.jobs == []
 }
 
-test "an undo can win the game" {
+// A game after these commands, in a house whose only fault is the 1970s roof. Moses, Cecil and Nina
+// have its rooms throughout, and nobody could replace them.
+fn nearly_won(turn_limit: Int, typed: [Str]) -> Game {
   lodgers = Room.all.map(room => Lodger { ..ada, family: Family.all[Int(room)], room, until: 5 })
-  var game = Game(House { lodgers, mishaps: [Mishap { decade: 5, part: :roof }] }, 2)
-  for line in ["plant poplar 1920", "end", "repair roof 1970"] { _ = answer(edit game, line) }
+  var game = Game(House { lodgers, mishaps: [Mishap { decade: 5, part: :roof }] }, turn_limit)
+  for line in typed { _ = answer(edit game, line) }
+  game
+}
+
+test "an undo can win the game" {
+  var game = nearly_won(2, ["plant poplar 1920", "end", "repair roof 1970"])
   reply = respond(edit game, "undo plant poplar 1920")
   expect reply.is_last and reply.lines.join(" ").contains("You win, in 2 turns")
 }
@@ -57,6 +64,29 @@ test "an undo can win the game" {
 test "the hint admits it when it sees no way to win" {
   var game = Game(House {}, 3)
   expect answer(edit game, "hint").starts_with("The house is silent")
+}
+
+test "the hint names no undo while it sees a win without one" {
+  expect hint(nearly_won(3, ["plant poplar 1920"]))
+    == "The pipes knock out a message: repair the drains in the 1940s."
+}
+
+test "the hint passes over later jobs whose undoing wouldn't help" {
+  var game = nearly_won(3, ["evict nina 1920", "plant roses 1920"])
+  expect hint(game) == "The pipes knock out a message: undo evict Nina in the 1920s."
+  expect follow_hints(edit game).contains("You win")
+}
+
+test "the hint says to end the turn if the undo has to wait for the rent" {
+  var game = nearly_won(2, ["evict nina 1970"])
+  expect hint(game) == "The pipes knock out a message: end turn."
+  expect follow_hints(edit game).contains("You win")
+}
+
+test "the hint is silent if that rent would come too late, or it would take two undos" {
+  expect hint(nearly_won(1, ["evict nina 1970"])).starts_with("The house is silent")
+  expect hint(nearly_won(3, ["evict nina 1920", "evict cecil 1920"]))
+    .starts_with("The house is silent")
 }
 
 test "in a careless game, the rent that's announced is paid once and every line fits" (seed: Int) {
@@ -465,5 +495,68 @@ test "an undone eviction lets the first of two leases have the room" {
 
     Lease the cellar to Oskar in the 1930s, £1.
     Lease the cellar to Hugo in the 1930s, £1. It makes no difference now.
+    """
+}
+
+test "a poplar that has lost the house can be undone, as the hint says" {
+  typed = ["jobs", "undo", "plant poplar 1920", "hint", "imagine undo", "undo", "jobs"]
+  expect transcript(31, typed) == """
+    No jobs stand.
+
+    You have no such job to undo. Type jobs for a list.
+
+    You plant a poplar in the 1920s, for £2.
+      1920s      The garden gets a poplar, because of your planting.
+      1930s-50s  The poplar stands tall, because the garden gets a poplar in the
+                 1920s.
+      1940s-70s  The roof is watertight, because the poplar stands tall in the
+                 1940s-50s.
+      1940s      Hugo is no longer dripped on, because the roof is watertight in
+                 the 1940s. Mood: pining for roses.
+      1950s-70s  The attic ceiling holds, because the roof is watertight in the
+                 1940s-60s.
+      1950s      Leo's granddaughter Carla moves into the attic, because the attic
+                 ceiling holds in the 1950s. Mood: short of apples.
+      1960s      Gwen moves into the attic, because the attic ceiling holds in the
+                 1960s. Mood: pining for roses.
+      1970s      Tom moves into the attic, because the attic ceiling holds in the
+                 1970s. Mood: cold.
+
+    Turn 1 of 7 | 2 jobs left | £8, and £5 due | 3 of 18 happy
+
+    The pipes knock out a message: undo plant a poplar in the 1920s.
+
+    Suppose you go back and don't plant a poplar in the 1920s, for £2.
+      1920s      The garden never gets a poplar, because of your undoing.
+      1930s-50s  The poplar is gone, because the garden never gets a poplar in the
+                 1920s.
+      1940s-70s  The roof leaks, because the poplar is gone in the 1940s.
+      1940s      Hugo is dripped on, because the roof leaks in the 1940s.
+      1950s-70s  The attic ceiling is down, because the roof leaks in the 1940s.
+      1950s      Leo's granddaughter Carla never moves into the attic, because the
+                 attic ceiling is down in the 1950s.
+      1960s      Gwen never moves into the attic, because the attic ceiling is down
+                 in the 1960s.
+      1970s      Tom never moves into the attic, because the attic ceiling is down
+                 in the 1970s.
+    That would take you from 3 happy to 3.
+
+    You go back and don't plant a poplar in the 1920s, for £2.
+      1920s      The garden never gets a poplar, because of your undoing.
+      1930s-50s  The poplar is gone, because the garden never gets a poplar in the
+                 1920s.
+      1940s-70s  The roof leaks, because the poplar is gone in the 1940s.
+      1940s      Hugo is dripped on, because the roof leaks in the 1940s.
+      1950s-70s  The attic ceiling is down, because the roof leaks in the 1940s.
+      1950s      Leo's granddaughter Carla never moves into the attic, because the
+                 attic ceiling is down in the 1950s.
+      1960s      Gwen never moves into the attic, because the attic ceiling is down
+                 in the 1960s.
+      1970s      Tom never moves into the attic, because the attic ceiling is down
+                 in the 1970s.
+
+    Turn 1 of 7 | 1 job left | £6, and £5 due | 3 of 18 happy
+
+    No jobs stand.
     """
 }
