@@ -5,6 +5,12 @@ toolbox. Each turn you get three repairs, leases, evictions or plantings, in any
 After each, later history is replayed, and a report says what changed and why. You have seven turns
 to leave a happy lodger in all three rooms of every decade.
 
+A job stands until you undo it, which you can do in any turn. An undo is one of the turn's three
+jobs, and costs the job's price again. History is then as if you'd never done that job, but nothing
+is refunded, and rent stays collected. Your other jobs go on standing, even if they've become
+pointless. Of two leases for one room and decade, the one that you gave first wins. You can't undo
+an undo, but you can do the job again.
+
     stet build
     tmp/main       # plays house No. 1
     tmp/main 42    # each number is a different house
@@ -25,10 +31,13 @@ Type one command on each line. In house No. 1, `repair boiler 1930` gives:
 | `repair roof 1930` | or the boiler, drains, ceiling, walls or floor |
 | `plant apple 1940` | or roses, or a poplar |
 | `lease oskar 1930`, `evict vera 1930` | lets a room, or empties it |
-| `imagine plant poplar 1920` | shows what any job would rewrite, for free |
+| `undo plant apple 1940`, `undo` | undoes that job, or the latest that still stands |
+| `imagine plant poplar 1920`, `imagine undo` | shows what any job or undo would rewrite, for free |
+| `jobs` | lists the jobs that stand, with their prices, and says which make no difference now |
 | `house`, `look 1930`, `people`, `book` | shows the house, a decade, the lodgers or the rent book |
 | `end` | ends the turn early, and collects the rent |
-| `hint`, `rules`, `help`, `quit` | |
+| `hint` | suggests a next step, which is only an undo if it sees no win without one |
+| `rules`, `help`, `quit` | |
 
 ## What's proved
 - A job never changes a fact in an earlier decade.

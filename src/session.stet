@@ -13,9 +13,12 @@ const commands = """
   repair roof 1920   or the boiler, drains, ceiling, walls or floor
   plant apple 1930   or roses, or a poplar
   lease NAME 1940    give someone who's in town the room that they're after
-  evict NAME 1950    turn a lodger out for good
+  evict NAME 1950    turn a lodger out from that decade on
+  undo JOB           go back and don't do a job; undo alone means the latest
   imagine JOB        see what a job would rewrite, for free
-  hint               ask the house what it would do next
+  imagine undo JOB   the same for an undo, with or without its JOB
+  jobs               the jobs that stand, and what each costs to undo
+  hint               ask the house what it would do or undo next
   end                end the turn early, and collect the rent
   house              every room in every decade
   look 1930          one decade in full, with who's asking for a room, and prices
@@ -49,6 +52,13 @@ const rules = """
 
   RENT  You collect it when a turn ends. Each room pays once for each decade,
   however often you rewrite who lived there.
+
+  UNDOING  A job stands until you undo it, in any turn. An undo is one of the
+  turn's jobs, and costs the job's price again. Nothing is refunded, and rent
+  stays collected. You can't undo an undo, but you can do the job again. Your
+  other jobs all stand, even if they're now pointless, and take effect again
+  when they can. Of two leases for one room and decade, the one that you gave
+  first wins. An undone eviction never happened.
   """
 
 const no_such_job = "You have no such job to undo. Type jobs for a list."

@@ -61,6 +61,13 @@ test "an undo can win the game" {
   expect reply.is_last and reply.lines.join(" ").contains("You win, in 2 turns")
 }
 
+test "the help and the rules tell of undoing" {
+  var game = Game(House {}, 3)
+  usage = each("undo JOB", "imagine undo", "jobs")
+  expect respond(edit game, "help").lines.any(line => line.starts_with(usage))
+  expect answer(edit game, "rules").contains("A job stands until you undo it")
+}
+
 test "the hint admits it when it sees no way to win" {
   var game = Game(House {}, 3)
   expect answer(edit game, "hint").starts_with("The house is silent")
