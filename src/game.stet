@@ -30,8 +30,6 @@ pub type Game {
   claim @purse >= 0
   claim 0 <= @jobs_left <= jobs_per_turn
   claim @history.jobs.size + 2 * @undone.size + @jobs_left <= (@turns_ended + 1) * jobs_per_turn
-  // No job stands twice, so an undo takes away just one.
-  claim every job in @history.jobs { @history.jobs.count(each => each == job) == 1 }
   claim has_one_elder_per_family(@history.house.lodgers)
   claim every job in @history.jobs { not job.lets_in_stranger(@history.house) }
   // An eviction is of one of the house's people, and isn't too late to cost them their last decade.

@@ -1,4 +1,5 @@
-import ./fixtures { ada, cecil, edith, tess }
+import random
+import ./fixtures { ada, cecil, edith, random_action, tangled_house, tess }
 import ./house { Mishap, Room }
 import ./jobs { Work }
 import ./people { Family }
@@ -84,4 +85,14 @@ test "a lodger can be given a lease once their eviction is undone" {
   game.try_undo(0, :evict(ada))
   game.try_work(1, :lease(ada))
   expect game.history.lodger(1, :attic) == ada
+}
+
+test "a job can't be done again while it stands, so one undo is rid of it" (seed: Int) {
+  var rng = random.new(seed), history = History(tangled_house(edit rng))
+  for _ in 0..40 {
+    action = random_action(history, edit rng)
+    _ = history.apply(action)
+    expect history.jobs.has(action.job()) == (action is :do(_))
+    expect history.jobs.all(job => obstacle(history, :do(job)) is not none)
+  }
 }

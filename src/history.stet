@@ -78,7 +78,7 @@ pub data Rewrite { place: Place, before: Fact, after: Fact, cause: Cause }
 pub spec fn standing_after(jobs: [Job], action: Action) -> [Job] {
   match action {
     :do(job) => jobs + [job]
-    :undo(job) => jobs.filter(each => each != job)
+    :undo(job) => if jobs.find(job) is some(at) { jobs.without(at) } else { jobs }
   }
 }
 
@@ -120,7 +120,7 @@ pub fn History.apply(edit self, action: Action) -> List<Rewrite> {
   job = action.job()
   match action {
     :do(_) => @jobs.push(job)
-    :undo(_) => @jobs.retain(each => each != job)
+    :undo(_) => _ = @jobs.remove(@jobs.find(job) else panic("only a standing job is undone"))
   }
 
   // The job is hidden from every rule but those of the topics that it touches.

@@ -171,7 +171,7 @@ test "history agrees with the plain story after every job" (
 
     if move is :undo(_) {
       _ = history.apply(:undo(job))
-      done = done.filter(each => each != job)
+      done.remove(done.find(job) else panic("it was drawn from these"))
     } else {
       _ = history.apply(:do(job))
       done.push(job)
