@@ -40,32 +40,41 @@ Type one command on each line. In house No. 1, `repair boiler 1930` gives:
 | `rules`, `help`, `quit` | |
 
 ## What's proved
-- A job never changes a fact in an earlier decade.
+- Doing or undoing a job never changes a fact in a decade before the job's.
+- An undo takes out just its own job, and leaves the others in their order. The facts of all six
+  decades are then exactly as if the standing jobs were the only ones that you'd ever done.
 - A fact only changes if the job bears on it directly, or a fact that it depends on has changed. What
   each depends on is listed in src/rules.stet, and a rule is shown nothing else.
-- A job's list of rewrites has every fact that changed, and no others. Each names the job, or an
-  earlier rewritten fact that it depends on.
+- A job's or an undo's list of rewrites has every fact that changed, and no others. Each names the
+  job or the undo, or an earlier rewritten fact that it depends on.
 - In that list, a changed mood is put down to a change of lodger, or else to a fact that really
   brings the complaint about or really cures one. Which facts give a lodger which complaint is taken
   from src/rules.stet.
 - No room's rent is collected twice for one decade, and no receipt is ever lost. Ending a turn
   collects from every happy room that has no receipt, and from no other. The purse is your savings
-  plus those receipts, less the jobs that you've done, and is never below zero.
-- The three lists behind a report's "Rent book" lines have just the rents that the job makes due,
-  that it stops being due, and that it would make due if they hadn't been collected.
-- You never get more than three jobs a turn. Only ending a turn, or a job that isn't refused,
-  changes the game, and nothing that you type undoes a job.
+  plus those receipts, less the price of each job that you've done, and the same again for each
+  undo. It's never below zero.
+- The three lists behind a report's "Rent book" lines have just the rents that the job or the undo
+  makes due, that it stops being due, and that it would make due if they hadn't been collected.
+- You never get more than three jobs a turn, counting undos. Only ending a turn, or a job or an undo
+  that isn't refused, changes the game. A job stands until a line is read as an undo of that job, or
+  as `undo` alone while it's the latest.
 - You've won just when every room is happy in every decade.
-- An evicted lodger is out of their room from that decade on. In any game, once you've evicted a
-  lodger, their granddaughter has no room in any decade.
+- While an eviction stands, the lodger is out of their room from that decade on, and in any game,
+  their granddaughter has no room in any decade.
 
 The proofs stop before anything is put into words, and say nothing of a game that panics. They take
 the rules in src/rules.stet as given, and the prices, the rents and which facts a job bears on.
-Those about a game's money and its granddaughters don't cover a job that's only imagined.
+Those about a game's money and its granddaughters don't cover what's only imagined.
 
 ## What's only tested or checked
+The random games here mix undos in with their jobs.
+
 - That the rules tell the right story, and so that a granddaughter does come when she should.
-  They're compared with a plain model in random games.
+  They're compared with a plain model in random games, which includes that the first of two leases
+  wins.
+- That a job can't be done again while it stands, so that one undo is always rid of it.
+- What `jobs` lists, and which undo a hint names.
 - That the printed report is true. In random games, its lines are read back and compared with the
   facts before and after each job, whether it's done or imagined. Every change has to be told, and
   nothing else, and each cause has to bring its news about by a plain account of the rules. That a
@@ -76,8 +85,8 @@ Those about a game's money and its granddaughters don't cover a job that's only 
   the turn. In random games, they're compared with accounts that the test keeps for itself.
 - That `look` and `house` show an earlier decade just as before a job, and that `look` shows a
   decade's lodgers, damage and garden as they are. Both are tried in random games.
-- Which jobs are refused, the reading of commands, that the job that's done is the one that you
-  typed, and all else that's printed.
+- Which jobs are refused, the reading of commands, that the job that's done or undone is the one
+  that you typed, and all else that's printed.
 - That a house can be won is checked each time one is dealt, by playing it to a win in five turns.
   It's proved that you get the house that passed, but only tested that the search for one ends.
   A hint comes from the same planner, which can miss a win.

@@ -391,6 +391,27 @@ fn denials(facts: [Fact], decade: Decade, room: Room, want: Want) -> List<Place>
     .filter(place => Evidence { place, fact: facts[place] }.denies(want, room))
 }
 
+// The facts depend on nothing but the house and the jobs that stand. So after any undo, they're
+// just as if those were the only jobs that had ever been done.
+pub proof fn undone_jobs_leave_no_trace(one: History, other: History) {
+  require one.house == other.house and one.jobs == other.jobs
+  claim one.facts == other.facts
+
+  agree_until(one, other, topic_count)
+}
+
+proof fn agree_until(one: History, other: History, until: Int) {
+  require one.house == other.house and one.jobs == other.jobs and 0 <= until <= topic_count
+  claim every place in 0..until { one.facts[place] == other.facts[place] }
+
+  if until > 0 {
+    agree_until(one, other, until - 1)
+    topic = topic_at(until - 1)
+    prove evidence_for(one.facts, topic) == evidence_for(other.facts, topic)
+    prove one.facts[until - 1] == other.facts[until - 1]
+  }
+}
+
 // Whoever has a room is in town, and it's the room that they're after. They're one of the house's
 // own people, unless they were given a lease.
 pub proof fn lodgers_belong(history: History, lodger: Lodger, room: Room, decade: Decade) {
