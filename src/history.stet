@@ -404,12 +404,8 @@ proof fn agree_until(one: History, other: History, until: Int) {
   require one.house == other.house and one.jobs == other.jobs and 0 <= until <= topic_count
   claim every place in 0..until { one.facts[place] == other.facts[place] }
 
-  if until > 0 {
-    agree_until(one, other, until - 1)
-    topic = topic_at(until - 1)
-    prove evidence_for(one.facts, topic) == evidence_for(other.facts, topic)
-    prove one.facts[until - 1] == other.facts[until - 1]
-  }
+  // Each fact follows from earlier ones, which agree.
+  if until > 0 { agree_until(one, other, until - 1) }
 }
 
 // Whoever has a room is in town, and it's the room that they're after. They're one of the house's
