@@ -36,3 +36,19 @@ expect_text 'You win, in 5 turns'
 expect_text "I don't know that command"
 expect_text 'The pipes knock out a message'
 test "$(grep -c '^Suppose you plant' out)" = 20000
+
+# A very long undo, and a great many looks at the jobs of a game that only an undo can save.
+{
+  echo 'plant poplar 1920'
+  echo 'repair boiler 1920'
+  printf undo
+  yes ' the' | head -n 2000000 | tr -d '\n'
+  echo
+  yes 'imagine undo' | head -n 10000
+  yes jobs | head -n 10000
+  echo hint
+} | "$PROGRAM" 31 > out
+expect_text "I don't know that command"
+expect_text 'The pipes knock out a message: undo plant a poplar in the 1920s.'
+test "$(grep -c "^Suppose you go back and don't repair the boiler" out)" = 10000
+test "$(grep -c '^Plant a poplar in the 1920s' out)" = 10000
