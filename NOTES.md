@@ -30,8 +30,8 @@ None.
 - A "Rent book" line names no cause. That's on the line above about the room's lodger or mood.
 - You lose if the turns run out before every room is happy.
 - The third job ends the turn, and so does the job that wins. Unused jobs aren't carried over.
-- A job stands until it's undone, even if it has become pointless, and takes effect again if it later
-  can. One that's undone and done again counts as the latest, in `jobs` and among leases.
+- A job stands until it's undone, even if it has become pointless, and takes effect again if it
+  later can. One that's undone and done again counts as the latest, in `jobs` and among leases.
 - Undoing one of a lodger's two evictions leaves the other standing.
 - Only `undo` with nothing after it means the latest job. `undo the tree` and `undo attic` are
   mistakes, as `the tree` and `attic` are.

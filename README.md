@@ -43,8 +43,8 @@ Type one command on each line. In house No. 1, `repair boiler 1930` gives:
 - Doing or undoing a job never changes a fact in a decade before the job's.
 - An undo takes out just its own job, and leaves the others in their order. The facts of all six
   decades are then exactly as if the standing jobs were the only ones that you'd ever done.
-- A fact only changes if the job bears on it directly, or a fact that it depends on has changed. What
-  each depends on is listed in src/rules.stet, and a rule is shown nothing else.
+- A fact only changes if the job bears on it directly, or a fact that it depends on has changed.
+  What each depends on is listed in src/rules.stet, and a rule is shown nothing else.
 - A job's or an undo's list of rewrites has every fact that changed, and no others. Each names the
   job or the undo, or an earlier rewritten fact that it depends on.
 - In that list, a changed mood is put down to a change of lodger, or else to a fact that really
