@@ -1,7 +1,9 @@
 # Notes
 
 ## Open questions about the spec
-None.
+- Should a lease bring in a granddaughter whose grandparent you've evicted? The ticket for her lease
+  says that they "needn't have been happy here", and doesn't mention evictions. SPEC.md and rule 6
+  say that she never moves in, so for now a lease doesn't.
 
 ## Rules that must always hold
 1. Nothing I do changes a decade earlier than the one I did it in. An undo changes no decade before
@@ -12,12 +14,13 @@ None.
 4. Rent that's been collected can't be collected again, however I rewrite history.
 5. I get three jobs a turn and can't spend what I don't have. A job that's refused costs nothing.
    An undo counts as a job, and no doing, undoing and redoing gets me a refund or an extra job.
-6. While my eviction of a lodger stands, their granddaughter never moves in.
+6. While my eviction of a lodger stands, their granddaughter never moves in, even with a lease.
 7. Every house that I'm given can be won.
 8. When the report gives a cause for a lodger's complaint, that cause really brings the complaint
    about. When it gives one for a cure, that cause really cures it.
 9. After any undo, all six decades are exactly as if the standing jobs were the only ones I'd ever
    done.
+10. Each number's house stays the same from one version of the game to the next.
 
 ## Other rules that a player would notice
 - The game's `rules` command gives the rules of decay, lodgers, habits, the garden, rent and
@@ -37,14 +40,20 @@ None.
   mistakes, as `the tree` and `attic` are.
 - A hint may miss a win. It only names an undo if it sees no win without one, and then it's the
   latest job whose undoing lets it see one. It never looks at two undos together.
+- A hint never suggests giving a granddaughter a lease, even if that's the only way to win. It may
+  suggest undoing one.
 - A job needn't name its room, but is refused if it names the wrong one, as in `repair attic floor`.
   Any room will do for the roof, the boiler and the drains, and none for a planting.
 - Each person only ever takes one particular room, and it has to be empty and fit to be leased.
 - If several people have a claim to a room, your leases come first, in the order that you gave
   them, then whoever is staying on, then a granddaughter, and then someone who's booked.
-- Booked lodgers and granddaughters only come in their first decade in town. A booked one who didn't
-  can still be given a lease, but a granddaughter can't.
-- An eviction also cancels that lodger's later leases, for as long as it stands.
+- Booked lodgers and granddaughters only come by themselves in their first decade in town. Either
+  can be given a lease for any decade that they're in town.
+- An eviction also cancels that lodger's later leases, and their granddaughter's, for as long as it
+  stands. If that costs her a room that she'd leased, the report's cause is your eviction.
+- While it stands, she isn't "asking" in `look`, and a new lease is refused: "You evicted Vera, whose
+  granddaughter Penny won't live here." A lease's usual refusals come first, except for its price.
+- A room's "asking" lines come in the order of `people`.
 - An unhappy lodger names one complaint, and a fault in their own room comes first.
 - If a job takes a lodger from one complaint to another whose reason was already there, the report
   gives the cure: "Mabel is no longer dripped on, because …. Mood: sick of the drains." Noise counts
