@@ -25,3 +25,15 @@ test "a house has at most one elder and one granddaughter from each family" (see
     expect lodgers.any(elder => heir.is_granddaughter_of(elder))
   }
 }
+
+// Which house is kept depends on the planner, so a change to that can deal a different one.
+test "the first hundred houses are the ones that they've always been" {
+  var fingerprint = 0
+  for number in 1..=100 {
+    for byte in "{new_game(number).history.house}".bytes {
+      fingerprint = (fingerprint * 257 + Int(byte)) % 1_000_000_007
+    }
+  }
+
+  expect fingerprint == 38_032_421
+}
