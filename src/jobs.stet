@@ -30,6 +30,10 @@ pub spec fn Job.lets_in_stranger(self, house: House) -> Bool {
   @work is :lease(lodger) and not house.lodgers.has(lodger)
 }
 
+pub spec fn Job.lets_in_granddaughter(self) -> Bool {
+  @work is :lease(lodger) and lodger.arrival is :granddaughter
+}
+
 // In pounds. Prices rise by a third of the 1920s' with each decade, so early work is cheap.
 pub fn Job.cost(self) -> Size {
   price = match @work {

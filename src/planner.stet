@@ -1,5 +1,8 @@
 // Looks for a way to win. It plays by the player's rules, so a plan that it finds really works. It
 // only follows the most promising lines, so it may miss a plan, or a shorter one.
+//
+// It never gives a granddaughter a lease. Hints mustn't suggest one, and since a house is dealt by
+// planning it, that would also change which house a number gives.
 import ./game { Game, happy_count }
 import ./history { History }
 import ./house { Decade, Plant }
@@ -17,11 +20,13 @@ pub data Plan { steps: List<Step>, game: Game }
 // A plan that undoes nothing.
 pub fn find_plan(game: Game) -> Plan? {
   claim if result is some(plan) { plan.game.is_won() and carries_on(plan.game, game) }
+  claim if result is some(plan) { leases_to_no_granddaughter(plan.steps) }
 
   // Each round adds a job to every plan, so the turn limit ends the search.
   var plans: List<Plan> = [Plan { steps: [], game }]
   while not plans.is_empty() {
     invariant every plan in plans { carries_on(plan.game, game) }
+    invariant every plan in plans { leases_to_no_granddaughter(plan.steps) }
 
     if plans.first_where(plan => plan.game.is_won()) is some(winner) { return winner }
 
@@ -45,6 +50,7 @@ pub fn find_plan(game: Game) -> Plan? {
 // A plan that first undoes one job, which is the latest that it can win without.
 pub fn find_plan_with_undo(game: Game) -> Plan? {
   claim if result is some(plan) { plan.game.is_won() and carries_on(plan.game, game) }
+  claim if result is some(plan) { leases_to_no_granddaughter(plan.steps) }
 
   for job in reverse game.history.jobs {
     start = extended(Plan { steps: [], game: copy game }, :undo(job)) else continue
@@ -60,6 +66,12 @@ pub spec fn carries_on(later: Game, game: Game) -> Bool {
   later.history.house == game.history.house
     and later.turn_limit == game.turn_limit
     and (later.turns_ended < game.turn_limit or later.turns_ended == game.turns_ended)
+}
+
+pub spec fn leases_to_no_granddaughter(steps: [Step]) -> Bool {
+  every step in steps {
+    if step is :work(:do(job)) { not job.lets_in_granddaughter() }
+  }
 }
 
 // Adds the action to the plan, first ending the turn if there's no time or money for it.
@@ -82,12 +94,15 @@ fn extended(take plan: Plan, action: Action) -> Plan? {
 // Jobs that may help the earliest room that isn't happy. Nothing done later could.
 fn ideas(history: History) -> List<Job> {
   claim every job in result { not job.lets_in_stranger(history.house) }
+  claim every job in result { not job.lets_in_granddaughter() }
 
   Letting { decade, room } =
     lettings.first_where(letting => not letting.is_happy(history)) else return []
   lodger = history.lodger(decade, room) else {
-    callers =
-      history.house.lodgers.filter(each => each.room == room and each.from <= decade <= each.until)
+    callers = history.house.lodgers.filter(each => {
+      each.room == room and each.from <= decade <= each.until and each.arrival is not :granddaughter
+    })
+
     return callers.map(each => Job { decade, work: :lease(each) })
       + [Job { decade, work: :repair(room.fabric) }]
   }
