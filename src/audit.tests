@@ -213,6 +213,15 @@ fn Change.lodger_grounds(self, decade: Decade, room: Room) -> List<Ground> {
   if gone is none { found.extend(@having(decade, :part(room.fabric), :sound)) }
   if come is none { found.extend(@having(decade, :part(room.fabric), :broken)) }
 
+  // No earlier stay brings a granddaughter who has a lease, or sends her away. If she's evicted
+  // herself, one may still be why somebody has taken her place.
+  if come is some(heir) and is_leased_heir(@after, decade, heir) { return found }
+  if gone is some(heir)
+      and is_leased_heir(@before, decade, heir)
+      and not @after.is_evicted(heir, decade) {
+    return found
+  }
+
   for then in 0..decade {
     is_same_lodger = @before.lodger(then, room) == @after.lodger(then, room)
     if successor(@before, then, room, decade) is some(next)
@@ -229,6 +238,10 @@ fn Change.lodger_grounds(self, decade: Decade, room: Room) -> List<Ground> {
   }
 
   found
+}
+
+fn is_leased_heir(history: History, decade: Decade, lodger: Lodger) -> Bool {
+  lodger.arrival is :granddaughter and history.jobs.has(Job { decade, work: :lease(lodger) })
 }
 
 // Who would have a claim to the room in a later decade, if its lodger were happy in this one.
@@ -269,6 +282,11 @@ fn Change.deed(self, topic: Topic) -> Str? {
     (:lease(lodger), :lodger(room)) if is_now and @after.lodger(decade, room) == lodger =>
       "of your lease"
     (:evict(lodger), :lodger(room)) if @before.lodger(decade, room) == lodger => "of your eviction"
+    (:evict(elder), :lodger(room))
+      if @before.lodger(decade, room) is some(heir)
+        and elder.arrival is not :granddaughter
+        and heir.family == elder.family
+        and is_leased_heir(@before, decade, heir) => "of your eviction"
     else => none
   }
 }
@@ -344,9 +362,20 @@ test "and where leases and repairs are waiting in later decades" (seed: Int) {
       callers =
         history.house.lodgers.filter(each => each.room == room and each.from < decade <= each.until)
       lodger = rng.choice(callers) else continue
-      if lodger.arrival is :granddaughter or rng.chance(0.5) { continue }
+      if rng.chance(0.5) { continue }
       _ = history.apply(:do(Job { decade, work: :repair(room.fabric) }))
       _ = history.apply(:do(Job { decade, work: :lease(lodger) }))
+    }
+  }
+
+  audit_reports(history, edit rng)
+}
+
+test "and where many granddaughters have leases" (seed: Int) {
+  var rng = random.new(seed), history = History(tangled_house(edit rng))
+  for heir in history.house.lodgers.filter(each => each.arrival is :granddaughter) {
+    for decade in heir.from..=heir.until {
+      if rng.chance(0.5) { _ = history.apply(:do(Job { decade, work: :lease(heir) })) }
     }
   }
 

@@ -253,7 +253,7 @@ fn rewrites(house: House, jobs: [Job], job: Job, before: [Fact], after: [Fact]) 
     cause = match topic_at(place) {
       Topic { decade, subject: :mood(room) } => mood_cause(tipped, before, after, decade, room)
       Topic { decade, subject: :lodger(room) } =>
-        lodger_cause(job, tipped, before, after, decade, room)
+        lodger_cause(jobs, job, tipped, before, after, decade, room)
       else => tipped
     }
 
@@ -289,6 +289,7 @@ fn find_cause(house: House, jobs: [Job], before: [Fact], after: [Fact], place: P
 // What tips a room over may only concern a third person, who'd have been next in line for it. That
 // isn't why one lodger has gone, or why another has come.
 fn lodger_cause(
+  jobs: [Job],
   job: Job,
   tipped: Cause,
   before: [Fact],
@@ -305,6 +306,15 @@ fn lodger_cause(
 
   :rewrite(tipper) = tipped else return tipped
   topic = Topic { decade, subject: :lodger(room) }
+
+  // A granddaughter with a lease needed nobody's earlier stay, so losing one isn't why she's gone.
+  if before[topic.place()] is :home_of(heir)
+      and job.evicts_grandparent_of(heir)
+      and job.touches(topic)
+      and jobs.has(Job { decade, work: :lease(heir) }) {
+    return :job
+  }
+
   grounds = lodger_grounds(before, after, decade, room)
   if grounds.has(tipper) { return tipped }
   if before[topic.place()] is :home_of(gone) and job.work == :evict(gone) and job.touches(topic) {

@@ -25,6 +25,10 @@ pub fn Job.touches(self, topic: Topic) -> Bool {
   }
 }
 
+pub fn Job.evicts_grandparent_of(self, lodger: Lodger) -> Bool {
+  @work is :evict(elder) and lodger.is_granddaughter_of(elder)
+}
+
 // Whether this is a lease for someone who isn't one of the house's people.
 pub spec fn Job.lets_in_stranger(self, house: House) -> Bool {
   @work is :lease(lodger) and not house.lodgers.has(lodger)

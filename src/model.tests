@@ -44,12 +44,20 @@ fn damage(house: House, done: [Job], now: Int, last: Scene, growing: [Plant]) ->
   })
 }
 
+fn is_disinherited(done: [Job], lodger: Lodger) -> Bool {
+  lodger.arrival == :granddaughter
+    and done.any(
+      job => job.work is :evict(elder) and elder.family == lodger.family and elder != lodger
+    )
+}
+
 // Everyone with a claim to a room, the strongest first.
 fn callers(house: House, done: [Job], past: [Scene]) -> List<Lodger> {
   now = past.size
+  so_far = done.filter(job => job.decade <= now)
   var queue = List<Lodger>()
   for job in done {
-    if job.decade == now and job.work is :lease(lodger) and lodger.arrival != :granddaughter {
+    if job.decade == now and job.work is :lease(lodger) and not is_disinherited(so_far, lodger) {
       queue.push(lodger)
     }
   }

@@ -75,7 +75,8 @@ pub fn decide(house: House, topic: Topic, jobs: [Job], evidence: [Evidence]) -> 
         or (house.lodgers.has(lodger) and lodger.room == room))
   }
 
-  // A granddaughter is only in a room if she's staying on, or her grandparent had it.
+  // A granddaughter is only in a room if she's staying on, or her grandparent had it, or she has a
+  // lease and they aren't evicted.
   claim if result is :home_of(lodger) and lodger.arrival is :granddaughter {
     evidence.any(each => {
       each.fact is :home_of(earlier)
@@ -84,6 +85,8 @@ pub fn decide(house: House, topic: Topic, jobs: [Job], evidence: [Evidence]) -> 
             and lodger.from == topic.decade
             and lodger.is_granddaughter_of(earlier)))
     })
+      or (jobs.any(job => job.work == :lease(lodger))
+        and not jobs.any(job => job.evicts_grandparent_of(lodger)))
   }
 
   question = Question { house, topic, jobs, evidence }
@@ -159,9 +162,7 @@ fn Question.occupant(self, room: Room) -> Lodger? {
   if @fact(:part(room.fabric)) is :broken { return none }
 
   for job in @jobs {
-    if job.work is :lease(lodger) and lodger.arrival is not :granddaughter and @is_welcome(lodger) {
-      return lodger
-    }
+    if job.work is :lease(lodger) and @honours_lease_of(lodger) { return lodger }
   }
 
   if @happy_lodger(room, ago: 1) is some(lodger) and @is_welcome(lodger) { return lodger }
@@ -180,6 +181,11 @@ fn Question.newcomer(self, room: Room, arrival: Arrival) -> Lodger? {
 
 fn Question.is_welcome(self, lodger: Lodger) -> Bool {
   lodger.from <= @topic.decade <= lodger.until and not @has_job(:evict(lodger))
+}
+
+// An evicted lodger's granddaughter never moves in, even with a lease.
+fn Question.honours_lease_of(self, lodger: Lodger) -> Bool {
+  @is_welcome(lodger) and not @jobs.any(job => job.evicts_grandparent_of(lodger))
 }
 
 fn Question.happy_lodger(self, room: Room, ago: Size) -> Lodger? {

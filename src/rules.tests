@@ -107,6 +107,39 @@ test "a granddaughter comes before someone who's booked, whichever the house lis
   expect stay_of(history, tess) == [4, 5]
 }
 
+test "a lease brings a granddaughter whose grandparent never came, and she stays if she's happy" {
+  var history = History(House { lodgers: [Lodger { ..ada, arrival: :applicant }, tess] })
+  expect stay_of(history, tess) == []
+  _ = history.apply(:do(Job { decade: 4, work: :lease(tess) }))
+  expect stay_of(history, tess) == [4, 5]
+}
+
+test "evicting her grandparent cancels a lease that she already has, until it's undone" {
+  // Ada is happy as a sailor, so that Tess would come anyway, and unhappy as a baker.
+  elder = Lodger { ..ada, trade: each(:sailor, :baker) }
+  var history = History(House { lodgers: [elder, tess] })
+  _ = history.apply(:do(Job { decade: 4, work: :lease(tess) }))
+
+  eviction = Job { decade: 0, work: :evict(elder) }
+  expect cause_of(history.apply(:do(eviction)), 4, :lodger(:attic)) == :job
+  expect stay_of(history, tess) == []
+  expect cause_of(history.apply(:undo(eviction)), 4, :lodger(:attic)) == :job
+  expect stay_of(history, tess) == [4, 5]
+}
+
+test "her cancelled lease gives way to the next one" {
+  rival = Lodger { ..tess, family: :webb, arrival: :applicant }
+  var history = History(House { lodgers: [ada, rival, tess] })
+  for lodger in [tess, rival] {
+    _ = history.apply(:do(Job { decade: 4, work: :lease(lodger) }))
+  }
+
+  expect history.lodger(4, :attic) == tess
+
+  _ = history.apply(:do(Job { decade: 1, work: :evict(ada) }))
+  expect history.lodger(4, :attic) == rival
+}
+
 test "a handy lodger heads off the next decade's breakdown, and no later one" {
   breakdowns = [Mishap { decade: 2, part: :boiler }, Mishap { decade: 3, part: :boiler }]
   history = History(House { lodgers: [Lodger { ..ada, trade: :stoker }], mishaps: breakdowns })
