@@ -79,10 +79,10 @@ pub type Refusal =
   | already_sound(Part)
   | already_planted(Plant)
   | out_of_town(Lodger)
-  | only_comes_home(Lodger)
   | was_evicted(Lodger)
   | unfit(Part)
   | taken_by(Lodger)
+  | grandparent_evicted(Lodger)
   | not_living_here(Lodger)
   | no_such_job
 
@@ -111,14 +111,13 @@ pub fn obstacle(history: History, action: Action) -> Refusal? {
 
 fn lease_obstacle(history: History, decade: Decade, lodger: Lodger) -> Refusal? {
   if not lodger.from <= decade <= lodger.until { return :out_of_town(lodger) }
-  if lodger.arrival is :granddaughter { return :only_comes_home(lodger) }
   if history.is_evicted(lodger, decade) { return :was_evicted(lodger) }
   if history.lodger(decade, lodger.room) is some(other) { return :taken_by(other) }
   if history.fact(decade, :part(lodger.room.fabric)) is :broken {
     return :unfit(lodger.room.fabric)
   }
 
-  none
+  if history.is_grandparent_evicted(lodger, decade) { :grandparent_evicted(lodger) } else { none }
 }
 
 pub fn Game.refusal(self, action: Action) -> Refusal? {

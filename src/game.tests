@@ -22,11 +22,11 @@ test "a job that makes no sense is refused" {
   expect game.try_work(4, :lease(edith)) fails :out_of_town(_)
   expect game.try_work(1, :lease(edith)) fails :taken_by(_)
   expect game.try_work(2, :lease(cecil)) fails :unfit(:walls)
-  expect game.try_work(4, :lease(tess)) fails :only_comes_home(_)
   expect game.try_work(2, :evict(ada)) fails :not_living_here(_)
 
   game.try_work(0, :evict(ada))
   expect game.try_work(1, :lease(ada)) fails :was_evicted(_)
+  expect game.try_work(4, :lease(tess)) fails :grandparent_evicted(_)
   game.try_work(0, :plant(:roses))
   expect game.try_work(0, :plant(:roses)) fails :already_planted(:roses)
 }

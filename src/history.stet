@@ -69,6 +69,10 @@ pub fn History.is_evicted(self, lodger: Lodger, decade: Decade) -> Bool {
   @jobs.any(job => job.work == :evict(lodger) and job.decade <= decade)
 }
 
+pub fn History.is_grandparent_evicted(self, lodger: Lodger, decade: Decade) -> Bool {
+  @jobs.any(job => job.evicts_grandparent_of(lodger) and job.decade <= decade)
+}
+
 // The doing or undoing of the job itself, or another fact that it rewrote.
 pub type Cause = job | rewrite(Place)
 

@@ -46,7 +46,7 @@ pub const root_age = 2
 pub type Arrival =
   | booked         // is in the old rent book, and comes without being asked
   | applicant      // only comes if the player offers a lease
-  | granddaughter  // only comes if her grandparent was happy here to the end
+  | granddaughter  // comes without a lease if her grandparent was happy here to the end
 
 // Someone who's in town from one decade until another, and has their heart set on one room.
 pub data Lodger {

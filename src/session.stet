@@ -208,10 +208,10 @@ fn excuse(job: Job, refusal: Refusal) -> Text {
     :already_planted(plant) => "You've already planted {plant.title} in the {when}."
     :out_of_town(lodger) =>
       "{first_name(lodger)} is only in town in the {span(lodger.from, lodger.until)}."
-    :only_comes_home(lodger) => "{first_name(lodger)} takes no lease. She only comes if {lodger.family.first_name} was happy here to the end."
     :was_evicted(lodger) => "You evicted {first_name(lodger)}, who won't be coming back."
     :unfit(part) => "Nobody can live there in the {when} until you repair {part.title}."
     :taken_by(lodger) => "{first_name(lodger)} already has the {lodger.room.name} in the {when}."
+    :grandparent_evicted(lodger) => "You evicted {lodger.family.first_name}, whose granddaughter {first_name(lodger)} won't live here."
     :not_living_here(lodger) => "{first_name(lodger)} doesn't live here in the {when}."
     :no_such_job => no_such_job
   }

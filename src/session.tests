@@ -96,6 +96,37 @@ test "the hint is silent if that rent would come too late, or it would take two 
     .starts_with("The house is silent")
 }
 
+test "the hint is silent if only a granddaughter's lease would win" {
+  elder = Lodger { ..ada, until: 2, arrival: :applicant }
+  heir = Lodger { ..tess, from: 5 }
+  others = Room.all.map(room => {
+    Lodger { ..ada, family: Family.all[Int(room)], room, until: if room is :attic { 4 } else { 5 } }
+  })
+
+  var game = Game(House { lodgers: others + [elder, heir] }, 3)
+  expect hint(game).starts_with("The house is silent")
+  expect answer(edit game, "lease tess 1970").contains("You win")
+}
+
+test "a granddaughter's lease meets the usual refusals" {
+  var game = Game(House { lodgers: [ada, tess] }, 3)
+  expect answer(edit game, "lease tess 1950") == "Tess is only in town in the 1960s-70s."
+  expect answer(edit game, "lease tess 1970") == "Tess already has the attic in the 1970s."
+  _ = answer(edit game, "evict tess 1960")
+  expect answer(edit game, "lease tess 1970") == "You evicted Tess, who won't be coming back."
+}
+
+test "she takes no lease until her grandparent's eviction is undone" {
+  var game = Game(House { lodgers: [Lodger { ..ada, trade: :baker }, tess] }, 3)
+  _ = answer(edit game, "evict ada 1920")
+  expect answer(edit game, each("lease tess 1960", "imagine lease tess 1970"))
+    == "You evicted Ada, whose granddaughter Tess won't live here."
+  expect game.purse == 7 and game.jobs_left == 2
+
+  _ = answer(edit game, "undo")
+  expect answer(edit game, "lease tess 1960").contains("Ada's granddaughter Tess moves into")
+}
+
 test "in a careless game, the rent that's announced is paid once and every line fits" (seed: Int) {
   var game = deal.new_game(seed), rng = random.new(seed)
   var announced = 0, ever_happy = Set<(Int, Int)>()

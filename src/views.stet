@@ -160,6 +160,7 @@ pub fn decade_in_full(history: History, decade: Decade) -> List<Text> {
 // Whether the lodger would take a lease, if the room were free and fit.
 fn is_asking(history: History, decade: Decade, lodger: Lodger) -> Bool {
   history.lodger(decade, lodger.room) != lodger
+    and not history.is_grandparent_evicted(lodger, decade)
     and obstacle(history, :do(Job { decade, work: :lease(lodger) })) is none
       | some(:taken_by(_) | :unfit(_))
 }

@@ -36,6 +36,22 @@ test "a decade shows who's here, who's asking, what's wrong and what it costs" {
     """
 }
 
+fn asking(history: History, decade: Decade) -> List<Text> {
+  decade_in_full(history, decade)
+    .filter_map(line => Text((try line.strip_prefix("  asking ")).cut(' ').0))
+}
+
+test "a granddaughter is asking while she's in town, unless she or her grandparent is evicted" {
+  // The attic is either free or ruined by then.
+  mishap = Mishap { decade: 1, part: each(:boiler, :roof) }
+  var history = History(House { lodgers: [ada, tess], mishaps: [mishap] })
+  expect asking(history, 3) == [] and asking(history, each(4, 5)) == ["Tess"]
+
+  eviction = each(Job { decade: 1, work: :evict(ada) }, Job { decade: 4, work: :evict(tess) })
+  _ = history.apply(:do(eviction))
+  expect asking(history, 5) == []
+}
+
 test "an eviction doesn't show in an earlier decade" {
   var history = small_history()
   _ = history.apply(:do(Job { decade: 1, work: :evict(ada) }))
