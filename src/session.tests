@@ -598,3 +598,103 @@ test "a poplar that has lost the house can be undone, as the hint says" {
     No jobs stand.
     """
 }
+
+test "a granddaughter who left unhappy is asking, and stays on with a lease" {
+  typed = ["repair boiler 1930", "look 1970", "lease penny 1970"]
+  expect transcript(1, typed) == """
+    You repair the boiler in the 1930s, for £4.
+      1930s-70s  The boiler works, because of your repair.
+      1930s      Vera is happy, because the boiler works in the 1930s.
+      1940s-70s  The parlour walls are dry, because the boiler works in the
+                 1930s-60s.
+      1960s      Vera's granddaughter Penny moves into the parlour, because Vera is
+                 happy in the 1930s. Mood: short of birds to watch.
+      Rent book  Now due: 1930s parlour £4.
+
+    Turn 1 of 7 | 2 jobs left | £6, and £10 due | 4 of 18 happy
+
+    THE 1970s
+    Attic    The attic stands empty. The roof leaks. The attic ceiling is down.
+      asking Dawn Marsh, retired vicar, 1960s-70s: wants warmth, gardening,
+             Walter's heir
+      asking Poppy Bell, pie maker, 1960s-70s: wants apples, Cecil's heir
+      asking Moses Abara, pie maker, 1960s-70s: wants apples, booked
+      asking Nina Costa, novelist, 1970s: wants quiet
+    Parlour  The parlour stands empty.
+      asking Penny Usher, birdwatcher, 1960s-70s: wants a poplar, Vera's heir
+      asking Anna Webb, birdwatcher, 1960s-70s: wants a poplar, Tom's heir
+      asking Una Young, old sailor, 1960s-70s: wants warmth
+      asking Hilda Lamb, florist, 1970s: wants roses, gardening
+    Cellar   The cellar stands empty. The drains are cracked. The cellar floor is
+             rotten.
+      asking Clare Vane, beekeeper, 1960s-70s: wants roses, Hugo's heir
+      asking Edith Hart, pie maker, 1960s-70s: wants apples
+      asking Gwen Jones, opera singer, 1970s: wants roses, noisy
+    Garden   Nothing but grass.
+    Luck     A hard frost gets at the drains.
+    Prices   Repair roof £8, repair drains £8, repair ceiling £13, repair floor
+             £13, plant £5, lease £2, evict £8.
+
+    You lease the parlour to Penny in the 1970s, for £2.
+      1970s      Penny stays on in the parlour, because of your lease. Mood: short
+                 of birds to watch.
+
+    Turn 1 of 7 | 1 job left | £4, and £10 due | 4 of 18 happy
+    """
+}
+
+test "granddaughters are refused as others are, and are asking in the order of people" {
+  typed = [
+    "lease penny 1940", "lease anna 1960", "repair boiler 1930", "lease anna 1960", "look 1960",
+    "house",
+  ]
+  expect transcript(1, typed) == """
+    Penny is only in town in the 1960s-70s.
+
+    Nobody can live there in the 1960s until you repair the parlour walls.
+
+    You repair the boiler in the 1930s, for £4.
+      1930s-70s  The boiler works, because of your repair.
+      1930s      Vera is happy, because the boiler works in the 1930s.
+      1940s-70s  The parlour walls are dry, because the boiler works in the
+                 1930s-60s.
+      1960s      Vera's granddaughter Penny moves into the parlour, because Vera is
+                 happy in the 1930s. Mood: short of birds to watch.
+      Rent book  Now due: 1930s parlour £4.
+
+    Turn 1 of 7 | 2 jobs left | £6, and £10 due | 4 of 18 happy
+
+    Penny already has the parlour in the 1960s.
+
+    THE 1960s
+    Attic    The attic stands empty. The roof leaks. The attic ceiling is down.
+      asking Percy Kemp, birdwatcher, 1950s-60s: wants a poplar
+      asking Dawn Marsh, retired vicar, 1960s-70s: wants warmth, gardening,
+             Walter's heir
+      asking Poppy Bell, pie maker, 1960s-70s: wants apples, Cecil's heir
+      asking Moses Abara, pie maker, 1960s-70s: wants apples, booked
+    Parlour  Penny is short of birds to watch.
+        here Penny Usher, birdwatcher, 1960s-70s: wants a poplar, Vera's heir
+      asking Ravi Iyer, beekeeper, 1950s-60s: wants roses
+      asking Anna Webb, birdwatcher, 1960s-70s: wants a poplar, Tom's heir
+      asking Una Young, old sailor, 1960s-70s: wants warmth
+    Cellar   The cellar stands empty. The drains are cracked. The cellar floor is
+             rotten.
+      asking Bridie Dunne, pie maker, 1950s-60s: wants apples
+      asking Clare Vane, beekeeper, 1960s-70s: wants roses, Hugo's heir
+      asking Edith Hart, pie maker, 1960s-70s: wants apples
+    Garden   Nothing but grass.
+    Prices   Repair roof £7, repair drains £7, repair ceiling £11, repair floor
+             £11, plant £4, lease £2, evict £7.
+
+           Attic      Parlour   Cellar   Broken       Garden
+    1920s  :) Walter  :) Vera   :) Saul
+    1930s  :( Walter  :) Vera   empty    roof drains
+    1940s  ruined     empty     ruined   roof drains
+    1950s  ruined     empty     ruined   roof drains
+    1960s  ruined     :( Penny  ruined   roof drains
+    1970s  ruined     empty     ruined   roof drains
+
+    Turn 1 of 7 | 2 jobs left | £6, and £10 due | 4 of 18 happy
+    """
+}

@@ -91,9 +91,7 @@ pub fn people(history: History) -> List<Text> {
   for room in Room.all {
     if not rows.is_empty() { rows.push([]) }
     rows.push([room.name.upper_ascii(), "", "In town", "Wants", "Notes"])
-    for lodger in history.house.lodgers
-        .filter(each => each.room == room)
-        .sorted_by(each => each.from) {
+    for lodger in callers(history.house, room) {
       // There isn't room on the line for an eviction as well as a booking and an heir.
       remarks = if history.is_evicted(lodger, lodger.until) {
         habit_note(lodger) + ["evicted"]
@@ -112,6 +110,11 @@ pub fn people(history: History) -> List<Text> {
   }
 
   columns(rows)
+}
+
+// Those who are after a room, in the order that they come to town.
+fn callers(house: House, room: Room) -> List<Lodger> {
+  house.lodgers.filter(each => each.room == room).sorted_by(each => each.from)
 }
 
 fn habit_note(lodger: Lodger) -> List<Text> {
@@ -141,9 +144,7 @@ pub fn decade_in_full(history: History, decade: Decade) -> List<Text> {
       lines.extend(paragraph(profile(history.house, lodger), "    here "))
     }
 
-    for lodger in history.house.lodgers.filter(
-      each => each.room == room and is_asking(history, decade, each)
-    ) {
+    for lodger in callers(history.house, room).filter(each => is_asking(history, decade, each)) {
       lines.extend(paragraph(profile(history.house, lodger), "  asking "))
     }
   }
