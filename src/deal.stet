@@ -2,7 +2,7 @@
 import random { Rng }
 import ./game { Game }
 import ./house {
-  Arrival, Decade, House, Lodger, Mishap, Room, decade_count, generation, has_one_elder_per_family,
+  Arrival, Decade, House, Lodger, Mishap, Room, decade_count, generation, has_simple_families,
 }
 import ./people { Family, Trade }
 import ./planner { Plan, find_plan }
@@ -40,13 +40,13 @@ fn is_worth_playing(plan: Plan) -> Bool {
 }
 
 fn draw_house(edit rng: Rng) -> House {
-  claim has_one_elder_per_family(result.lodgers)
+  claim has_simple_families(result.lodgers)
 
   var house = House {}, families: List<Family> = copy Family.all[..]
   rng.shuffle(edit families)
   proof permutation_distinct(families, Family.all[..], family => family)
   for room in Room.all {
-    invariant has_one_elder_per_family(house.lodgers) and are_unused(families, house.lodgers)
+    invariant has_simple_families(house.lodgers) and are_unused(families, house.lodgers)
 
     // Each fixture breaks once in the first three decades, and perhaps again.
     house.mishaps.push(Mishap { decade: rng.between(0, 2), part: room.fixture })
@@ -56,7 +56,7 @@ fn draw_house(edit rng: Rng) -> House {
 
     // Someone comes to town for each room in each decade, and in the first it has a lodger already.
     for caller in 0..=decade_count {
-      invariant has_one_elder_per_family(house.lodgers) and are_unused(families, house.lodgers)
+      invariant has_simple_families(house.lodgers) and are_unused(families, house.lodgers)
 
       is_booked = caller == 0 or (caller > 2 and rng.chance(0.3))
       spec waiting = families

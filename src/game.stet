@@ -4,7 +4,7 @@ import ./history {
   History, Rewrite, evictions_stick, granddaughters_follow, lists_every_change, lodgers_belong,
   standing_after,
 }
-import ./house { Decade, House, Lodger, Part, Plant, Room, generation, has_one_elder_per_family }
+import ./house { Decade, House, Lodger, Part, Plant, Room, generation, has_simple_families }
 import ./jobs { Action, Job }
 import ./rent { Letting, RentBook, is_listed, lettings }
 
@@ -30,7 +30,7 @@ pub type Game {
   claim @purse >= 0
   claim 0 <= @jobs_left <= jobs_per_turn
   claim @history.jobs.size + 2 * @undone.size + @jobs_left <= (@turns_ended + 1) * jobs_per_turn
-  claim has_one_elder_per_family(@history.house.lodgers)
+  claim has_simple_families(@history.house.lodgers)
   claim every job in @history.jobs { not job.lets_in_stranger(@history.house) }
   // An eviction is of one of the house's people, and isn't too late to cost them their last decade.
   claim every job in @history.jobs {
@@ -48,7 +48,7 @@ pub type Game {
   }
 
 pub fn Game.new(take house: House, turn_limit: Int) -> Game {
-  proved require has_one_elder_per_family(house.lodgers)
+  proved require has_simple_families(house.lodgers)
 
   Game {
     history: History(house),
@@ -202,12 +202,12 @@ pub proof fn evicted_lodgers_granddaughter_never_moves_in(
   require heir.arrival is :granddaughter and heir.family == elder.family
   claim game.history.lodger(decade, room) != heir
 
-  // If she had a room, an elder of her family would have had it in their last decade. That can only
-  // be the evicted one, who was out by then.
+  // The eviction cancels her leases. So if she had a room, an elder of her family would have had it
+  // in their last decade. That can only be the evicted one, who was out by then.
   if game.history.lodger(decade, room) == heir {
     granddaughters_follow(game.history, heir, room, decade)
     last = heir.from - generation
-    if game.history.lodger(last, room) is some(grandparent) {
+    if last >= 0 and game.history.lodger(last, room) is some(grandparent) {
       lodgers_belong(game.history, grandparent, room, last)
       prove grandparent == elder
       evictions_stick(game.history, elder, evicted, last)

@@ -442,12 +442,15 @@ pub proof fn evictions_stick(history: History, lodger: Lodger, from: Decade, dec
   claim history.fact(decade, :lodger(lodger.room)) != :home_of(lodger)
 }
 
-// A granddaughter only ever has a room if her grandparent was still in it in their last decade.
+// A granddaughter only ever has a room if her grandparent was still in it in their last decade, or
+// she has a lease and they aren't evicted.
 pub proof fn granddaughters_follow(history: History, heir: Lodger, room: Room, decade: Decade) {
   require heir.arrival is :granddaughter and history.fact(decade, :lodger(room)) == :home_of(heir)
-  claim heir.from >= generation
-    and history.fact(heir.from - generation, :lodger(room)) is :home_of(elder)
-    and heir.is_granddaughter_of(elder)
+  claim (heir.from >= generation
+      and history.fact(heir.from - generation, :lodger(room)) is :home_of(elder)
+      and heir.is_granddaughter_of(elder))
+    or (history.jobs.any(job => job.work == :lease(heir))
+      and not history.is_grandparent_evicted(heir, heir.from))
 
   // If she stayed on from the decade before, the same holds there.
   if decade > 0 and history.fact(decade - 1, :lodger(room)) == :home_of(heir) {

@@ -75,14 +75,12 @@ pub data Mishap { decade: Decade, part: Part }
 // Luck is drawn once and kept here, so that replaying history never rolls a die again.
 pub data House { mishaps: List<Mishap> = [], lodgers: List<Lodger> = [] }
 
-// Whether each family has at most one elder here, so that a granddaughter is only one lodger's.
-pub spec fn has_one_elder_per_family(lodgers: [Lodger]) -> Bool {
+// Whether each family has at most one elder here, and anyone else in it is their granddaughter.
+pub spec fn has_simple_families(lodgers: [Lodger]) -> Bool {
   every one in lodgers {
     every other in lodgers {
-      if one.family == other.family
-          and one.arrival is not :granddaughter
-          and other.arrival is not :granddaughter {
-        one == other
+      if one.family == other.family and one.arrival is not :granddaughter {
+        other == one or other.is_granddaughter_of(one)
       }
     }
   }
