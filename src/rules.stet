@@ -89,6 +89,20 @@ pub fn decide(house: House, topic: Topic, jobs: [Job], evidence: [Evidence]) -> 
         and not jobs.any(job => job.evicts_grandparent_of(lodger)))
   }
 
+  // If a room is fit and has a lease that no eviction cancels, it goes to someone with a lease.
+  claim every job in jobs {
+    if job.work is :lease(lodger)
+        and topic.subject is :lodger(room)
+        and lodger.from <= topic.decade <= lodger.until
+        and not jobs.any(each => each.work == :evict(lodger) or each.evicts_grandparent_of(lodger))
+        and not evidence.has(Evidence {
+          place: Topic { ..topic, subject: :part(room.fabric) }.place(),
+          fact: :broken,
+        }) {
+      result is :home_of(holder) and jobs.any(each => each.work == :lease(holder))
+    }
+  }
+
   question = Question { house, topic, jobs, evidence }
   match topic.subject {
     :planting(plant) => if question.has_job(:plant(plant)) { :growing } else { :nothing }
