@@ -11,6 +11,11 @@ is refunded, and rent stays collected. Your other jobs go on standing, even if t
 pointless. Of two leases for one room and decade, the one that you gave first wins. You can't undo
 an undo, but you can do the job again.
 
+A granddaughter comes by herself if her grandparent was happy here to the end. Whether or not they
+were, you can give her an ordinary lease for any decade that she's in town, though `hint` never
+suggests it. But while her grandparent's eviction stands, she takes no lease, and any that she
+already has is cancelled.
+
     stet build
     tmp/main       # plays house No. 1
     tmp/main 42    # each number is a different house
@@ -61,7 +66,10 @@ Type one command on each line. In house No. 1, `repair boiler 1930` gives:
   as `undo` alone while it's the latest.
 - You've won just when every room is happy in every decade.
 - While an eviction stands, the lodger is out of their room from that decade on, and in any game,
-  their granddaughter has no room in any decade.
+  their granddaughter has no room in any decade, even with a lease.
+- The rule for a fit room gives it to someone with a lease, if it's shown one that no eviction
+  cancels for anyone who's in town. That includes a granddaughter.
+- No plan behind a hint, or behind the dealing of a house, gives a granddaughter a lease.
 
 The proofs stop before anything is put into words, and say nothing of a game that panics. They take
 the rules in src/rules.stet as given, and the prices, the rents and which facts a job bears on.
@@ -74,6 +82,7 @@ The random games here mix undos in with their jobs.
   They're compared with a plain model in random games, which includes that the first of two leases
   wins.
 - That a job can't be done again while it stands, so that one undo is always rid of it.
+- That a number's house hasn't changed, for the first hundred numbers.
 - What `jobs` lists, and which undo a hint names.
 - That the printed report is true. In random games, its lines are read back and compared with the
   facts before and after each job, whether it's done or imagined. Every change has to be told, and

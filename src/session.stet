@@ -39,7 +39,9 @@ const rules = """
   when the decade ends. Those who are booked come by themselves if their room
   is free in their first decade, and the rest need a lease. Keep a lodger
   happy through their last decade, and their heir, a granddaughter, comes to
-  the same room thirty years later if it's free.
+  the same room thirty years later if it's free. You can also give her a
+  lease for any decade that she's in town, even if her grandparent was never
+  happy here. But she never moves in while their eviction stands.
 
   HABITS  A noisy lodger spoils the quiet of the rooms above and below. After
   a handy one, the boiler can't give out for a decade. A gardening one keeps

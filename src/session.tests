@@ -68,6 +68,12 @@ test "the help and the rules tell of undoing" {
   expect answer(edit game, "rules").contains("A job stands until you undo it")
 }
 
+test "the rules tell of a granddaughter's lease" {
+  var game = Game(House {}, 3)
+  told = each("You can also give her a lease", "never moves in while their eviction stands")
+  expect answer(edit game, "rules").contains(told)
+}
+
 test "the hint admits it when it sees no way to win" {
   var game = Game(House {}, 3)
   expect answer(edit game, "hint").starts_with("The house is silent")
