@@ -52,3 +52,12 @@ expect_text "I don't know that command"
 expect_text 'The pipes knock out a message: undo plant a poplar in the 1920s.'
 test "$(grep -c "^Suppose you go back and don't repair the boiler" out)" = 10000
 test "$(grep -c '^Plant a poplar in the 1920s' out)" = 10000
+
+# A great many looks at a granddaughter's lease, and at the decade that she's asking in.
+{
+  echo 'repair drains 1930'
+  yes 'imagine lease clare 1960' | head -n 10000
+  yes 'look 1960' | head -n 10000
+} | "$PROGRAM" > out
+test "$(grep -c "Hugo's granddaughter Clare moves into the cellar" out)" = 10000
+test "$(grep -c '^  asking Clare Vane' out)" = 10000
