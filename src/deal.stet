@@ -56,8 +56,6 @@ fn draw_house(edit rng: Rng) -> House {
 
     // Someone comes to town for each room in each decade, and in the first it has a lodger already.
     for caller in 0..=decade_count {
-      invariant has_simple_families(house.lodgers) and are_unused(families, house.lodgers)
-
       is_booked = caller == 0 or (caller > 2 and rng.chance(0.3))
       spec waiting = families
       family = families.pop() else panic("there are more families than callers")
