@@ -45,35 +45,44 @@ Type one command on each line. In house No. 1, `repair boiler 1930` gives:
 | `rules`, `help`, `quit` | |
 
 ## What's proved
+A *fact* is one thing about one decade: what's planted or growing, whether a part is broken, who has
+a room, or their mood.
+
+History:
 - Doing or undoing a job never changes a fact in a decade before the job's.
-- An undo takes out just its own job, and leaves the others in their order. The facts of all six
-  decades are then exactly as if the standing jobs were the only ones that you'd ever done.
+- An undo takes out just its own job, and leaves the others in their order. All six decades are then
+  exactly as if the standing jobs were the only ones that you'd ever done.
 - A fact only changes if the job bears on it directly, or a fact that it depends on has changed.
-  What each depends on is listed in src/rules.stet, and a rule is shown nothing else.
-- A job's or an undo's list of rewrites has every fact that changed, and no others. Each names the
-  job or the undo, or an earlier rewritten fact that it depends on.
-- In that list, a changed mood is put down to a change of lodger, or else to a fact that really
-  brings the complaint about or really cures one. Which facts give a lodger which complaint is taken
-  from src/rules.stet.
-- No room's rent is collected twice for one decade, and no receipt is ever lost. Ending a turn
-  collects from every happy room that has no receipt, and from no other. The purse is your savings
-  plus those receipts, less the price of each job that you've done, and the same again for each
-  undo. It's never below zero.
-- The three lists behind a report's "Rent book" lines have just the rents that the job or the undo
-  makes due, that it stops being due, and that it would make due if they hadn't been collected.
-- You never get more than three jobs a turn, counting undos. Only ending a turn, or a job or an undo
-  that isn't refused, changes the game. A job stands until a line is read as an undo of that job, or
-  as `undo` alone while it's the latest.
-- You've won just when every room is happy in every decade.
-- While an eviction stands, the lodger is out of their room from that decade on, and in any game,
-  their granddaughter has no room in any decade, even with a lease.
-- The rule for a fit room gives it to someone with a lease, if it's shown one that no eviction
-  cancels for anyone who's in town. That includes a granddaughter.
+- Each report is made from a list of every fact that changed, and no others. Each has a cause, which
+  is your job or undo, or an earlier changed fact that it depends on.
+- A changed mood is put down to a change of lodger, or else to a fact that really brings the
+  complaint about or really cures one. For other facts, picking the right cause is only tested.
+
+Lodgers:
+- While an eviction stands, the lodger is out of their room from that decade on, and their
+  granddaughter has no room in any decade, even with a lease.
+- A lease comes before any other claim to a fit room, if its holder is in town and no eviction
+  cancels it. That goes for a granddaughter too. It's proved of the rule that picks the lodger. That
+  every lease reaches that rule, and which of two leases wins, is only tested.
 - No plan behind a hint, or behind the dealing of a house, gives a granddaughter a lease.
 
-The proofs stop before anything is put into words, and say nothing of a game that panics. They take
-the rules in src/rules.stet as given, and the prices, the rents and which facts a job bears on.
-Those about a game's money and its granddaughters don't cover what's only imagined.
+Money and turns:
+- No room's rent is collected twice for one decade, and no receipt is ever lost. Ending a turn
+  collects from every happy room that has no receipt, and from no other.
+- Your purse is your savings plus the rent collected, less the price of each job and each undo. It's
+  never below zero.
+- A report's "Rent book" lines are made from exact lists of the rents that are now due, that are no
+  longer due, and that would now be due if they hadn't been collected before.
+- You never get more than three jobs a turn, counting undos.
+- Only ending a turn, or a job or an undo that isn't refused, changes the game.
+- A job stands until you give a command that's read as undoing it.
+- The game counts as won just when every room is happy in every decade. That it stops then, or after
+  the seventh turn, is only tested.
+
+The proofs stop before anything is put into words, and don't rule out a crash. They take as given
+the prices, the rents, which facts a job bears on, and the rules in src/rules.stet, which say what
+each fact depends on and what each lodger complains of. The proofs about money, and about an evicted
+lodger's granddaughter, don't cover what `imagine` shows.
 
 ## What's only tested or checked
 The random games here mix undos in with their jobs.
