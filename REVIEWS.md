@@ -29,3 +29,35 @@ For the owner to decide. Both are known, and are in NOTES.md:
   In house 1, after `evict vera 1930` and `repair boiler 1930`, the 1960s parlour is empty and fit,
   but `lease penny 1960` is refused. That follows SPEC.md. But `people` still lists Penny as
   "Vera's heir", with no sign that she's barred, though it marks Vera as "evicted".
+
+## 2027-01-07, a second look
+**No bug found.**
+
+I tried what the review above left out, all on the built program:
+- 3,000 games played to their end without following hints, mostly by taking the job that looked best.
+  At each of 56,000 positions I compared the whole text of `house`, `book`, `people` and every
+  `look` with a separate model, and also the words and order of refusals, and the count that ends
+  `imagine`. The endings matched too, including wins by an undo and by the very last job.
+- The reports of those games, whose houses are fuller than random play leaves them. I sorted their
+  lines into about 100 kinds, by the news, its cause, who's named and the decades between them, and
+  read each kind. Every cause fitted its news. No line was wider than 80 columns.
+- Houses 1 to 5000, and 1,000 very large numbers, against builds from before the granddaughter's
+  lease and from before the first ticket. The people, the luck and the first hint were the same.
+- A real terminal with Ctrl-C and Ctrl-D, a command that arrives in pieces, a last line with no
+  newline, closed input, output to a full disk, odd arguments, and near misses of the commands.
+
+For the owner to decide. Each follows the tickets and NOTES.md, or isn't covered by them:
+- **A hint can miss a win that's one job away, and name a needless undo.** In house 2579, type
+  `repair drains 1940`, `plant roses 1920`, `plant poplar 1920`, `repair boiler 1930`,
+  `plant roses 1960`, `plant poplar 1940`, `plant roses 1940`, `lease mabel 1940`,
+  `repair drains 1960`, `lease doris 1940`, `lease cecil 1970`, `plant apple 1920`,
+  `plant apple 1930`, `lease oskar 1930`. Now `evict oskar 1950` wins at par. The hint says "undo
+  plant an apple tree in the 1930s", and only then names the eviction, which costs £2 and a turn
+  more. It's rare: of 733 positions that one job or undo would win, not counting granddaughters'
+  leases, the hint named a needless undo in one, and was silent in another.
+- **An eviction that "makes no difference now" still bars a granddaughter.** In house 1, type
+  `repair drains 1930`, `lease hugo 1930`, `evict hugo 1930`, `undo lease hugo 1930`. Hugo has now
+  never lived here, and `jobs` says that of his eviction. Yet `lease clare 1960` is refused because
+  of it. This goes with the open question in NOTES.md.
+- **`end` and `quit` ignore a room's name.** So `end attic` ends the turn, and `quit the attic`
+  ends the game without a word. `undo attic` is refused as a mistake.
