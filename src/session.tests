@@ -906,3 +906,17 @@ test "her lease outranks a lodger who would have stayed on" {
     That would take you from 5 happy to 6.
     """
 }
+
+test "quit or end with a room's name is a mistake, and the turn goes on" {
+  mistakes = ["quit the attic", "end attic", "end turn cellar", "parlour quit"]
+  var game = deal.new_game(1)
+  for line in mistakes {
+    expect respond(edit game, line)
+      == Reply { lines: ["I don't know that command. Type help for a list."], is_last: false }
+  }
+
+  expect answer(edit game, "house")
+    .ends_with("Turn 1 of 7 | 3 jobs left | £10, and £6 due | 3 of 18 happy")
+  expect answer(edit game, "end the turn")
+    .ends_with("Turn 2 of 7 | 3 jobs left | £16, and £0 due | 3 of 18 happy")
+}
