@@ -31,8 +31,13 @@ pub table Mistake | message: Str {
 // These let "repair the roof in the 1920s" mean "repair roof 1920".
 const fillers: List<Text> = ["the", "a", "an", "in", "to", "tree"]
 
+pub spec fn names_a_room(line: Str) -> Bool {
+  line.lower_ascii().words().any(word => Room.from_name(word) is not none)
+}
+
 pub fn parse(line: Str, house: House) -> Command {
   claim if succeeds and result is :work(job) { not job.lets_in_stranger(house) }
+  claim if succeeds and names_a_room(line) { result is not (:end_turn | :quit) }
 
   lower = line.lower_ascii()
   rooms = lower.words().filter_map(word => Room.from_name(word))

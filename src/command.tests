@@ -42,6 +42,22 @@ test "wherever a line names a room, the job is refused if it's somewhere else" {
   }
 }
 
+test "wherever a line names a room, it isn't read as end or quit" {
+  (typed, meaning) = each(
+    ("quit", Command.quit),
+    ("end", :end_turn),
+    ("end turn", :end_turn),
+    ("end the turn", :end_turn),
+  )
+  expect read(typed) == meaning
+
+  (room, words) = (each(Room.all), typed.words().list())
+  name = each("{room.name}", "the {room.name.upper_ascii()}")
+  for at in 0..=words.size {
+    expect read("{words[..at].join(" ")} {name} {words[at..].join(" ")}") fails :unknown_command
+  }
+}
+
 test "a decade has to be one of the six" {
   when = each("", "1910", "1980", "1935", "2020", "0", "-30", "1930 1940", "99999999999999999990")
   expect read("plant roses {when}") fails :which_decade

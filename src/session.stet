@@ -119,6 +119,12 @@ pub fn respond(edit game: Game, line: Str) -> Reply {
       else => false
     })
 
+  // A line with a room's name only ends the turn or the game by way of a job or an undo.
+  claim if command.names_a_room(line)
+      and (result.is_last or game.turns_ended != old game.turns_ended) {
+    command.parse(line, old game.history.house) returns request and request is :work(_) | :undo(_)
+  }
+
   var reply = Reply {}
   if line.is_blank() { return reply }
   request = command.parse(line, game.history.house) catch mistake {
