@@ -21,6 +21,7 @@
 9. After any undo, all six decades are exactly as if the standing jobs were the only ones I'd ever
    done.
 10. Each number's house stays the same from one version of the game to the next.
+11. `end` or `quit` with a room's name never ends my turn or my game.
 
 ## Other rules that a player would notice
 - The game's `rules` command gives the rules of decay, lodgers, habits, the garden, rent and
@@ -38,6 +39,8 @@
 - Undoing one of a lodger's two evictions leaves the other standing.
 - Only `undo` with nothing after it means the latest job. `undo the tree` and `undo attic` are
   mistakes, as `the tree` and `attic` are.
+- `quit`, `end` and `end turn` are unknown commands if a room's name is anywhere on the line, since
+  they may be meant as notice to a lodger.
 - A hint may miss a win. It only names an undo if it sees no win without one, and then it's the
   latest job whose undoing lets it see one. It never looks at two undos together.
 - A hint never suggests giving a granddaughter a lease, even if that's the only way to win. It may

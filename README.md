@@ -75,6 +75,8 @@ Money and turns:
   longer due, and that would now be due if they hadn't been collected before.
 - You never get more than three jobs a turn, counting undos.
 - Only ending a turn, or a job or an undo that isn't refused, changes the game.
+- A line with a room's name in it is never read as `end` or `quit`. It only ends your turn or your
+  game if it's read as a job or an undo.
 - A job stands until you give a command that's read as undoing it.
 - The game counts as won just when every room is happy in every decade. That it stops then, or after
   the seventh turn, is only tested.

@@ -43,7 +43,7 @@ pub fn parse(line: Str, house: House) -> Command {
   rooms = lower.words().filter_map(word => Room.from_name(word))
   words = lower.words().filter(word => not fillers.has(word) and Room.from_name(word) is none)
   match words {
-    ["end"] | ["end", "turn"] => :end_turn
+    ["end"] | ["end", "turn"] if rooms.is_empty() => :end_turn
     ["house"] | ["look"] => :house
     ["look", when] | ["look", "at", when] => :look(parse_decade(when))
     ["undo"] if is_bare_undo(lower, rooms) => :undo(none)
@@ -57,7 +57,7 @@ pub fn parse(line: Str, house: House) -> Command {
     ["jobs"] => :jobs
     ["rules"] => :rules
     ["help"] | ["?"] => :help
-    ["quit"] => :quit
+    ["quit"] if rooms.is_empty() => :quit
     else => :work(parse_job(words, rooms, house))
   }
 }
