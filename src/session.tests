@@ -920,3 +920,50 @@ test "quit or end with a room's name is a mistake, and the turn goes on" {
   expect answer(edit game, "end the turn")
     .ends_with("Turn 2 of 7 | 3 jobs left | £16, and £0 due | 3 of 18 happy")
 }
+
+// A numbered house after these commands.
+fn played(number: Int, typed: [Str]) -> Game {
+  var game = deal.new_game(number)
+  for line in typed { _ = answer(edit game, line) }
+  game
+}
+
+test "the hint isn't silent when the game's last job can win" {
+  typed = [
+    "repair drains 1920", "repair roof 1920", "plant roses 1920", "lease angus 1940",
+    "repair boiler 1940", "plant roses 1960", "lease ravi 1950", "plant apple 1930",
+    "lease doris 1930", "lease ivor 1950", "lease walter 1960", "lease percy 1940",
+    "repair roof 1960", "plant apple 1940", "plant poplar 1960", "plant apple 1970",
+    "plant roses 1940", "plant roses 1970", "plant poplar 1970", "lease sally 1970",
+  ]
+  var game = played(67, typed)
+  expect answer(edit game, "hint") == "The pipes knock out a message: evict Ravi in the 1960s."
+  expect answer(edit game, "evict ravi 1960")
+    .ends_with("You win, in 7 turns (par is 5) and with £22 in hand.")
+}
+
+test "the hint names a job that wins at once, and not an undo that costs a turn" {
+  typed = [
+    "repair drains 1940", "plant roses 1920", "plant poplar 1920", "repair boiler 1930",
+    "plant roses 1960", "plant poplar 1940", "plant roses 1940", "lease mabel 1940",
+    "repair drains 1960", "lease doris 1940", "lease cecil 1970", "plant apple 1920",
+    "plant apple 1930", "lease oskar 1930",
+  ]
+  var game = played(2579, typed)
+  expect answer(edit game, "hint") == "The pipes knock out a message: evict Oskar in the 1950s."
+  expect answer(edit game, "evict oskar 1950")
+    .ends_with("You win, in 5 turns (par is 5) and with £46 in hand.")
+}
+
+test "the hint names an undo that wins at once, though it sees a longer win without one" {
+  typed = [
+    "repair boiler 1940", "repair roof 1930", "lease edith 1940", "plant roses 1920",
+    "plant roses 1930", "lease dawn 1950", "lease ada 1950", "repair roof 1960", "plant apple 1920",
+    "repair drains 1940", "lease leo 1970", "repair drains 1950", "lease moses 1940",
+    "plant poplar 1960", "evict orla 1960", "plant apple 1940", "plant roses 1950",
+  ]
+  var game = played(171, typed)
+  expect answer(edit game, "hint") == "The pipes knock out a message: undo evict Orla in the 1960s."
+  expect answer(edit game, "undo evict orla 1960")
+    .ends_with("You win, in 6 turns (par is 5) and with £25 in hand.")
+}
