@@ -4,8 +4,8 @@
 // It never gives a granddaughter a lease. Hints mustn't suggest one, and since a house is dealt by
 // planning it, that would also change which house a number gives.
 import ./game { Game, happy_count }
-import ./history { History }
-import ./house { Decade, Plant }
+import ./history { History, standing_after }
+import ./house { Decade, House, Plant }
 import ./jobs { Action, Job, Work }
 import ./people { Want }
 import ./rent { Letting, lettings }
@@ -16,6 +16,42 @@ pub type Step = work(Action) | end_turn
 
 // Some steps, and the game that they lead to.
 pub data Plan { steps: List<Step>, game: Game }
+
+// The step that a hint names.
+pub fn next_step(game: Game) -> Step? {
+  claim if result is some(:work(:do(job))) { not job.lets_in_granddaughter() }
+
+  // If any job but a granddaughter's lease wins at once, the step is a job that does.
+  claim every job: Job {
+    if not job.lets_in_stranger(game.history.house)
+        and not job.lets_in_granddaughter()
+        and is_winning(game, :do(job)) {
+      result is some(:work(:do(named))) and is_winning(game, :do(named))
+    }
+  }
+
+  // If any undo wins at once, so does the step.
+  claim every job in game.history.jobs {
+    if is_winning(game, :undo(job)) { result is some(:work(named)) and is_winning(game, named) }
+  }
+
+  plan = find_plan(game) else find_plan_with_undo(game)
+  plan?.steps.first()
+}
+
+// Whether the player can do this now, and every room is happy with the jobs that then stand.
+pub spec fn is_winning(game: Game, action: Action) -> Bool {
+  game.refusal(action) is none
+    and leave_all_happy(standing_after(game.history.jobs, action), game.history.house)
+}
+
+pub spec fn leave_all_happy(jobs: [Job], house: House) -> Bool {
+  any history: History {
+    history.house == house
+      and history.jobs == jobs
+      and every letting: Letting { letting.is_happy(history) }
+  }
+}
 
 // A plan that undoes nothing.
 pub fn find_plan(game: Game) -> Plan? {
@@ -48,7 +84,7 @@ pub fn find_plan(game: Game) -> Plan? {
 }
 
 // A plan that first undoes one job, which is the latest that it can win without.
-pub fn find_plan_with_undo(game: Game) -> Plan? {
+fn find_plan_with_undo(game: Game) -> Plan? {
   claim if result is some(plan) { plan.game.is_won() and carries_on(plan.game, game) }
   claim if result is some(plan) { leases_to_no_granddaughter(plan.steps) }
 

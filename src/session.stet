@@ -194,8 +194,7 @@ fn imagine(game: Game, action: Action, edit reply: Reply) {
 }
 
 fn hint(game: Game) -> Text {
-  plan = planner.find_plan(game) else planner.find_plan_with_undo(game)
-  step = plan?.steps.first()
+  step = planner.next_step(game)
     else return "The house is silent. It can see no way to win from here, though there may be one."
 
   match step {

@@ -1,6 +1,6 @@
 import random
 import ./fixtures { ada, random_job, tess }
-import ./house { House, Lodger, Mishap, Room }
+import ./house { House, Lodger, Mishap, Part, Plant, Room }
 import ./people { Family }
 
 fn answer(edit game: Game, line: Str) -> Text { respond(edit game, line).lines.join(" ") }
@@ -966,4 +966,54 @@ test "the hint names an undo that wins at once, though it sees a longer win with
   expect answer(edit game, "hint") == "The pipes knock out a message: undo evict Orla in the 1960s."
   expect answer(edit game, "undo evict orla 1960")
     .ends_with("You win, in 6 turns (par is 5) and with £25 in hand.")
+}
+
+fn wins_by(game: Game, line: Str) -> Bool {
+  var after = copy game
+  answer(edit after, line).contains("You win")
+}
+
+// Every job that a hint may name and that wins at once, as a player would type it.
+fn winning_jobs(game: Game) -> List<Text> {
+  var works =
+    Part.all.map(part => "repair {part.name}") + Plant.all.map(plant => "plant {plant.name}")
+  for family in Family.all {
+    works.extend([
+      "lease {family.first_name}",
+      "evict {family.first_name}",
+      "evict {family.granddaughter}",
+    ])
+  }
+
+  works
+    .flat_map(work => [1920, 1930, 1940, 1950, 1960, 1970].map(year => "{work} {year}"))
+    .filter(line => wins_by(game, line))
+}
+
+test "close to a win, a hint that's typed back wins if any job or undo would" (seed: Int) {
+  var game = deal.new_game(seed), rng = random.new(seed)
+  plan = planner.find_plan(game) else panic("there's a plan")
+  some(:work(last)) = plan.steps.last() else panic("a plan ends with a job")
+  for step in plan.steps[..plan.steps.size - 1] {
+    match step {
+      :work(action) => _ = game.work(action)
+      :end_turn => _ = game.end_turn()
+    }
+  }
+
+  // A careless job comes before the one that would have won, and more come after it.
+  _ = answer(edit game, report.describe(random_job(game.history, edit rng)))
+  _ = answer(edit game, report.describe(last.job()))
+  for _ in 0..3 {
+    if game.is_over() { break }
+    advice = hint(game).trim_prefix("The pipes knock out a message: ").trim_suffix(".")
+    if not winning_jobs(game).is_empty() {
+      expect wins_by(game, advice) and not advice.starts_with("undo")
+    } else {
+      expect wins_by(game, advice)
+        == game.history.jobs.any(job => wins_by(game, "undo {report.describe(job)}"))
+    }
+
+    _ = answer(edit game, report.describe(random_job(game.history, edit rng)))
+  }
 }
