@@ -22,6 +22,8 @@
    done.
 10. Each number's house stays the same from one version of the game to the next.
 11. `end` or `quit` with a room's name never ends my turn or my game.
+12. If I can pay for a job or an undo that wins at once, other than giving a granddaughter a lease,
+    `hint` names a step that wins at once.
 
 ## Other rules that a player would notice
 - The game's `rules` command gives the rules of decay, lodgers, habits, the garden, rent and
@@ -41,8 +43,8 @@
   mistakes, as `the tree` and `attic` are.
 - `quit`, `end` and `end turn` are unknown commands if a room's name is anywhere on the line, since
   they may be meant as notice to a lodger.
-- A hint may miss a win. It only names an undo if it sees no win without one, and then it's the
-  latest job whose undoing lets it see one. It never looks at two undos together.
+- Unless an undo wins at once, a hint only names one if it sees no win without one, and then it's
+  the latest job whose undoing lets it see one. It never looks at two undos together.
 - A hint never suggests giving a granddaughter a lease, even if that's the only way to win. It may
   suggest undoing one.
 - A job needn't name its room, but is refused if it names the wrong one, as in `repair attic floor`.

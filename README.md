@@ -41,8 +41,12 @@ Type one command on each line. In house No. 1, `repair boiler 1930` gives:
 | `jobs` | lists the jobs that stand, with their prices, and says which make no difference now |
 | `house`, `look 1930`, `people`, `book` | shows the house, a decade, the lodgers or the rent book |
 | `end` | ends the turn early, and collects the rent |
-| `hint` | suggests a next step, which is only an undo if it sees no win without one |
+| `hint` | suggests a next step |
 | `rules`, `help`, `quit` | |
+
+If a job that you can pay for would win at once, and isn't a granddaughter's lease, `hint` names
+such a job. Failing that, it names an undo that you can pay for and that would win at once. It may
+miss a win that takes more than one step.
 
 ## What's proved
 A *fact* is one thing about one decade: what's planted or growing, whether a part is broken, who has
@@ -64,7 +68,12 @@ Lodgers:
 - A lease comes before any other claim to a fit room, if its holder is in town and no eviction
   cancels it. That goes for a granddaughter too. It's proved of the rule that picks the lodger. That
   every lease reaches that rule, and which of two leases wins, is only tested.
-- No plan behind a hint, or behind the dealing of a house, gives a granddaughter a lease.
+
+Hints:
+- If you can do a job now that wins at once, other than a granddaughter's lease, the hint's step is
+  such a job. If you can undo one now and win at once, its step is a job or an undo that does.
+- No hint's step gives a granddaughter a lease. Nor does any plan behind a hint, or behind the
+  dealing of a house.
 
 Money and turns:
 - No room's rent is collected twice for one decade, and no receipt is ever lost. Ending a turn
@@ -94,7 +103,7 @@ The random games here mix undos in with their jobs.
   wins.
 - That a job can't be done again while it stands, so that one undo is always rid of it.
 - That a number's house hasn't changed, for the first hundred numbers.
-- What `jobs` lists, and which undo a hint names.
+- What `jobs` lists, and which step a hint names if none wins at once, or several do.
 - That the printed report is true. In random games, its lines are read back and compared with the
   facts before and after each job, whether it's done or imagined. Every change has to be told, and
   nothing else, and each cause has to bring its news about by a plain account of the rules. That a
@@ -109,4 +118,4 @@ The random games here mix undos in with their jobs.
   that you typed, and all else that's printed.
 - That a house can be won is checked each time one is dealt, by playing it to a win in five turns.
   It's proved that you get the house that passed, but only tested that the search for one ends.
-  A hint comes from the same planner, which can miss a win.
+  Unless one step wins, a hint comes from the same planner, which can miss a longer win.

@@ -3,12 +3,12 @@
 //
 // It never gives a granddaughter a lease. Hints mustn't suggest one, and since a house is dealt by
 // planning it, that would also change which house a number gives.
-import ./game { Game, happy_count }
-import ./history { History, standing_after }
-import ./house { Decade, House, Plant }
+import ./game { Game, happy_count, obstacle }
+import ./history { History, lodgers_belong, standing_after, undone_jobs_leave_no_trace }
+import ./house { Decade, House, Part, Plant, decade_count }
 import ./jobs { Action, Job, Work }
 import ./people { Want }
-import ./rent { Letting, lettings }
+import ./rent { Letting, is_listed, lettings }
 
 const lines_followed = 24
 
@@ -36,7 +36,79 @@ pub fn next_step(game: Game) -> Step? {
   }
 
   plan = find_plan(game) else find_plan_with_undo(game)
-  plan?.steps.first()
+  planned = plan?.steps.first()
+  if planned is some(:work(:do(job))) and wins_at_once(game, :do(job)) { return planned }
+
+  // A plan can miss a win that's one step away, but a better search for one would change which
+  // house a number gives.
+  for job in every_job(game.history) {
+    if wins_at_once(game, :do(job)) { return :work(:do(job)) }
+  }
+
+  // The latest comes first, as in a plan, so a planned undo that wins at once is kept.
+  for job in reverse game.history.jobs {
+    if wins_at_once(game, :undo(job)) { return :work(:undo(job)) }
+  }
+
+  planned
+}
+
+fn wins_at_once(game: Game, action: Action) -> Bool {
+  claim result == is_winning(game, action)
+
+  if game.refusal(action) is not none { return false }
+  var history = copy game.history
+  _ = history.apply(action)
+  proof jobs_decide_a_win(history)
+  happy_count(history) == lettings.size
+}
+
+proof fn jobs_decide_a_win(history: History) {
+  claim leave_all_happy(history.jobs, history.house) == (happy_count(history) == lettings.size)
+
+  prove every letting: Letting { lettings.has(letting) } by { is_listed(letting) }
+  prove (happy_count(history) == lettings.size)
+    == every letting: Letting { letting.is_happy(history) }
+  prove every other: History {
+    if other.house == history.house and other.jobs == history.jobs { other.facts == history.facts }
+  } by {
+    if other.house == history.house and other.jobs == history.jobs {
+      undone_jobs_leave_no_trace(other, history)
+    }
+  }
+}
+
+// All but granddaughters' leases. Most of them make no sense as history stands.
+fn every_job(history: History) -> List<Job> {
+  proved require every job in history.jobs { not job.lets_in_stranger(history.house) }
+  claim every job in result { not job.lets_in_granddaughter() }
+  claim every job: Job {
+    if not job.lets_in_stranger(history.house)
+        and not job.lets_in_granddaughter()
+        and obstacle(history, :do(job)) is none {
+      result.has(job)
+    }
+  } by {
+    if job.work is :evict(lodger) and history.lodger(job.decade, lodger.room) == lodger {
+      lodgers_belong(history, lodger, lodger.room, job.decade)
+    }
+  }
+
+  lodgers = history.house.lodgers
+  works = Part.all.map(part => Work.repair(part))
+    + Plant.all.map(plant => Work.plant(plant))
+    + lodgers.filter(each => each.arrival is not :granddaughter).map(each => Work.lease(each))
+    + lodgers.map(each => Work.evict(each))
+  var jobs = List<Job>()
+  for decade in 0..decade_count {
+    invariant every job: Job {
+      jobs.has(job) == (job.decade < decade and works.has(job.work))
+    }
+
+    jobs.extend(works.map(work => Job { decade, work }))
+  }
+
+  jobs
 }
 
 // Whether the player can do this now, and every room is happy with the jobs that then stand.

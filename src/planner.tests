@@ -39,6 +39,25 @@ test "of two undos that would each win, the plan takes the later job's" {
   expect plan.steps[0] == :work(:undo(Job { decade: 0, work: :evict(rival) }))
 }
 
+test "of two jobs that win at once, the next step is the plan's" {
+  baker = Lodger { ..edith, trade: :baker, from: 5, until: 5, arrival: :booked }
+  game = Game(House { lodgers: downstairs + [Lodger { ..ada, until: 4 }, baker] }, 1)
+  expect wins_at_once(game, :do(Job { decade: each(3, 4), work: :plant(:apple) }))
+  expect next_step(game) == :work(:do(Job { decade: 4, work: :plant(:apple) }))
+}
+
+test "so it is of two undos that win at once" {
+  attic = [Lodger { ..ada, until: 5 }, Lodger { ..ada, family: :hart, until: 5 }]
+  evictions = attic.map(lodger => Job { decade: 0, work: :evict(lodger) })
+  house = House { lodgers: downstairs + attic, mishaps: [Mishap { decade: 0, part: :roof }] }
+  var game = Game(house, 2)
+  for job in evictions + [Job { decade: 0, work: :repair(:roof) }] { _ = game.work(:do(job)) }
+  _ = game.end_turn()
+
+  expect evictions.all(job => wins_at_once(game, :undo(job)))
+  expect next_step(game) == :work(:undo(evictions[1]))
+}
+
 test "a plan that begins with an undo really wins" (seed: Int) {
   var game = deal.new_game(seed), rng = random.new(seed)
   for _ in 0..3 {

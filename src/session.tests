@@ -79,7 +79,7 @@ test "the hint admits it when it sees no way to win" {
   expect answer(edit game, "hint").starts_with("The house is silent")
 }
 
-test "the hint names no undo while it sees a win without one" {
+test "if no undo wins at once, the hint names none while it sees a win without one" {
   expect hint(nearly_won(3, ["plant poplar 1920"]))
     == "The pipes knock out a message: repair the drains in the 1940s."
 }
