@@ -119,14 +119,15 @@ test "a granddaughter's lease meets the usual refusals" {
   expect answer(edit game, "lease tess 1950") == "Tess is only in town in the 1960s-70s."
   expect answer(edit game, "lease tess 1970") == "Tess already has the attic in the 1970s."
   _ = answer(edit game, "evict tess 1960")
-  expect answer(edit game, "lease tess 1970") == "You evicted Tess, who won't be coming back."
+  expect answer(edit game, "lease tess 1970")
+    == "You evicted Tess, who won't come back unless you undo that."
 }
 
 test "she takes no lease until her grandparent's eviction is undone" {
   var game = Game(House { lodgers: [Lodger { ..ada, trade: :baker }, tess] }, 3)
   _ = answer(edit game, "evict ada 1920")
   expect answer(edit game, each("lease tess 1960", "imagine lease tess 1970"))
-    == "You evicted Ada, whose granddaughter Tess won't live here."
+    == "You evicted Ada, whose granddaughter Tess won't live here unless you undo that."
   expect game.purse == 7 and game.jobs_left == 2
 
   _ = answer(edit game, "undo")
@@ -1016,4 +1017,17 @@ test "close to a win, a hint that's typed back wins if any job or undo would" (s
 
     _ = answer(edit game, report.describe(random_job(game.history, edit rng)))
   }
+}
+
+test "a refusal says that an eviction can be undone" {
+  var game = played(1, ["evict walter 1930"])
+  expect answer(edit game, "lease walter 1930")
+    == "You evicted Walter, who won't come back unless you undo that."
+  expect answer(edit game, "undo").contains("Walter stays on in the attic")
+}
+
+test "so does a granddaughter's refusal" {
+  var game = played(1, ["evict vera 1930", "repair boiler 1930"])
+  expect respond(edit game, "lease penny 1960").lines
+    == ["You evicted Vera, whose granddaughter Penny won't live here unless you undo", "that."]
 }
