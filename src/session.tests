@@ -1,5 +1,6 @@
 import random
-import ./fixtures { ada, random_job, tess }
+import ./fixtures { ada, random_action, random_job, tangled_house, tess }
+import ./history { History }
 import ./house { House, Lodger, Mishap, Part, Plant, Room }
 import ./people { Family }
 
@@ -1030,4 +1031,23 @@ test "so does a granddaughter's refusal" {
   var game = played(1, ["evict vera 1930", "repair boiler 1930"])
   expect respond(edit game, "lease penny 1960").lines
     == ["You evicted Vera, whose granddaughter Penny won't live here unless you undo", "that."]
+}
+
+test "a refusal that blames an eviction offers an undo, and undoing lifts it" (seed: Int) {
+  var rng = random.new(seed), history = History(tangled_house(edit rng))
+  for _ in 0..30 { _ = history.apply(random_action(history, edit rng)) }
+
+  for lodger in history.house.lodgers {
+    lease = Job { decade: rng.between(lodger.from, lodger.until), work: :lease(lodger) }
+    refusal = obstacle(history, :do(lease)) else continue
+    said = excuse(lease, refusal)
+    expect said.contains("evicted") == said.ends_with("unless you undo that.")
+
+    blamed = history.jobs.filter(
+      job => job.work is :evict(gone) and said.contains("evicted {first_name(gone)},")
+    )
+    var without = copy history
+    for job in blamed { _ = without.apply(:undo(job)) }
+    expect said.contains("evicted") == (obstacle(without, :do(lease)) != refusal)
+  }
 }
