@@ -1,9 +1,7 @@
 # Notes
 
 ## Open questions about the spec
-- Should a lease bring in a granddaughter whose grandparent you've evicted? The ticket for her lease
-  says that they "needn't have been happy here", and doesn't mention evictions. SPEC.md and rule 6
-  say that she never moves in, so for now a lease doesn't.
+None.
 
 ## Rules that must always hold
 1. Nothing I do changes a decade earlier than the one I did it in. An undo changes no decade before
@@ -57,7 +55,8 @@
 - An eviction also cancels that lodger's later leases, and their granddaughter's, for as long as it
   stands. If that costs her a room that she'd leased, the report's cause is your eviction.
 - While it stands, she isn't "asking" in `look`, and a new lease is refused: "You evicted Vera, whose
-  granddaughter Penny won't live here." A lease's usual refusals come first, except for its price.
+  granddaughter Penny won't live here unless you undo that." A lease's usual refusals come first,
+  except for its price. The evicted lodger's own refusal also ends "unless you undo that."
 - A room's "asking" lines come in the order of `people`.
 - An unhappy lodger names one complaint, and a fault in their own room comes first.
 - If a job takes a lodger from one complaint to another whose reason was already there, the report

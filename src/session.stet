@@ -215,10 +215,13 @@ fn excuse(job: Job, refusal: Refusal) -> Text {
     :already_planted(plant) => "You've already planted {plant.title} in the {when}."
     :out_of_town(lodger) =>
       "{first_name(lodger)} is only in town in the {span(lodger.from, lodger.until)}."
-    :was_evicted(lodger) => "You evicted {first_name(lodger)}, who won't be coming back."
+    :was_evicted(lodger) =>
+      "You evicted {first_name(lodger)}, who won't come back unless you undo that."
     :unfit(part) => "Nobody can live there in the {when} until you repair {part.title}."
     :taken_by(lodger) => "{first_name(lodger)} already has the {lodger.room.name} in the {when}."
-    :grandparent_evicted(lodger) => "You evicted {lodger.family.first_name}, whose granddaughter {first_name(lodger)} won't live here."
+    :grandparent_evicted(lodger) =>
+      "You evicted {lodger.family.first_name}, whose granddaughter {first_name(lodger)} "
+        + "won't live here unless you undo that."
     :not_living_here(lodger) => "{first_name(lodger)} doesn't live here in the {when}."
     :no_such_job => no_such_job
   }
