@@ -1051,3 +1051,17 @@ test "a refusal that blames an eviction offers an undo, and undoing lifts it" (s
     expect said.contains("evicted") == (obstacle(without, :do(lease)) != refusal)
   }
 }
+
+test "the eviction of someone who now never lived here still bars leases" {
+  typed = ["repair drains 1930", "lease hugo 1930", "evict hugo 1930", "undo lease hugo 1930"]
+  var game = played(1, typed)
+  expect respond(edit game, "jobs").lines == [
+    "Repair the drains in the 1930s, £4.",
+    "Evict Hugo in the 1930s, £4. It only bars leases now.",
+  ]
+  expect answer(edit game, "lease clare 1960")
+    == "You evicted Hugo, whose granddaughter Clare won't live here unless you undo that."
+
+  _ = answer(edit game, "undo evict hugo 1930")
+  expect answer(edit game, "lease clare 1960").contains("Clare moves into the cellar")
+}

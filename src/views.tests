@@ -161,7 +161,7 @@ test "a job that another has made pointless is listed so, until it matters again
   (early, late) = (Job { decade: 0, work: :evict(ada) }, Job { decade: 1, work: :evict(ada) })
   for job in [late, early] { _ = history.apply(:do(job)) }
   expect standing_jobs(history)
-    == ["Evict Ada in the 1930s, £4. It makes no difference now.", "Evict Ada in the 1920s, £3."]
+    == ["Evict Ada in the 1930s, £4. It only bars leases now.", "Evict Ada in the 1920s, £3."]
 
   _ = history.apply(:undo(early))
   expect standing_jobs(history) == ["Evict Ada in the 1930s, £4."]
