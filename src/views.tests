@@ -1,5 +1,6 @@
 import random
 import ./fixtures { ada, cecil, edith, random_action, tangled_house, tess }
+import ./game { Refusal }
 import ./house { House, Mishap }
 
 fn small_history() -> History {
@@ -167,4 +168,32 @@ test "a job that another has made pointless is listed so, until it matters again
   expect standing_jobs(history) == ["Evict Ada in the 1930s, £4."]
   _ = history.apply(:undo(late))
   expect standing_jobs(history) == ["No jobs stand."]
+}
+
+// What stands in the way of each lease, for everyone in every decade.
+fn lease_obstacles(history: History) -> List<Refusal?> {
+  history.house.lodgers.flat_map(lodger => {
+    [0, 1, 2, 3, 4, 5].map(decade => obstacle(history, :do(Job { decade, work: :lease(lodger) })))
+  })
+}
+
+test "a job is only said to make no difference if it changes no fact and bars no lease" (
+  seed: Int,
+) {
+  var rng = random.new(seed), history = History(tangled_house(edit rng))
+  for _ in 0..30 { _ = history.apply(random_action(history, edit rng)) }
+
+  lines = standing_jobs(history)
+  for at, job in history.jobs {
+    var without = copy history
+    _ = without.apply(:undo(job))
+    remark = lines[at].cut('.').1
+    if without.facts != history.facts {
+      expect remark == ""
+    } else if remark == " It makes no difference now." {
+      expect lease_obstacles(without) == lease_obstacles(history)
+    } else {
+      expect remark == " It only bars leases now." and job.work is :evict(_)
+    }
+  }
 }
