@@ -36,6 +36,8 @@ None.
 - The third job ends the turn, and so does the job that wins. Unused jobs aren't carried over.
 - A job stands until it's undone, even if it has become pointless, and takes effect again if it
   later can. One that's undone and done again counts as the latest, in `jobs` and among leases.
+- If undoing a job would change no fact, `jobs` says "It makes no difference now." Of an eviction it
+  says "It only bars leases now." instead, even if another eviction bars the same leases.
 - Undoing one of a lodger's two evictions leaves the other standing.
 - Only `undo` with nothing after it means the latest job. `undo the tree` and `undo attic` are
   mistakes, as `the tree` and `attic` are.

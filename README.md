@@ -38,7 +38,7 @@ Type one command on each line. In house No. 1, `repair boiler 1930` gives:
 | `lease oskar 1930`, `evict vera 1930` | lets a room, or empties it |
 | `undo plant apple 1940`, `undo` | undoes that job, or the latest that still stands |
 | `imagine plant poplar 1920`, `imagine undo` | shows what any job or undo would rewrite, for free |
-| `jobs` | lists the jobs that stand, with their prices, and says which make no difference now |
+| `jobs` | lists the jobs that stand, with their prices, and says which make no difference now, or only bar leases |
 | `house`, `look 1930`, `people`, `book` | shows the house, a decade, the lodgers or the rent book |
 | `end` | ends the turn early, and collects the rent |
 | `hint` | suggests a next step |

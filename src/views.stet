@@ -75,12 +75,17 @@ fn rent_cell(game: Game, letting: Letting) -> Text {
 pub fn standing_jobs(history: History) -> List<Text> {
   if history.jobs.is_empty() { return ["No jobs stand."] }
   history.jobs.map(job => {
-    remark = if makes_a_difference(history, job) { "" } else { " It makes no difference now." }
+    remark = match job.work {
+      _ if changes_a_fact(history, job) => ""
+      :evict(_) => " It only bars leases now."
+      else => " It makes no difference now."
+    }
+
     "{capitalized(report.describe(job))}, £{job.cost()}.{remark}"
   })
 }
 
-fn makes_a_difference(history: History, job: Job) -> Bool {
+fn changes_a_fact(history: History, job: Job) -> Bool {
   var without = copy history
   not without.apply(:undo(job)).is_empty()
 }
