@@ -1065,3 +1065,19 @@ test "the eviction of someone who now never lived here still bars leases" {
   _ = answer(edit game, "undo evict hugo 1930")
   expect answer(edit game, "lease clare 1960").contains("Clare moves into the cellar")
 }
+
+test "a granddaughter is listed as barred until her grandparent's eviction is undone" {
+  var game = played(1, ["evict vera 1930", "repair boiler 1930"])
+  expect respond(edit game, "people").lines
+    .has("Penny    birdwatcher    1960s-70s  a poplar     Vera's barred heir")
+
+  for line in ["end", "undo evict vera 1930"] { _ = answer(edit game, line) }
+  expect respond(edit game, "people").lines
+    .has("Penny    birdwatcher    1960s-70s  a poplar     Vera's heir")
+}
+
+test "a barred granddaughter's habit is still listed" {
+  var game = played(1, ["evict walter 1930"])
+  expect respond(edit game, "people").lines
+    .has("Dawn     retired vicar  1960s-70s  warmth       gardening, Walter's barred heir")
+}

@@ -122,7 +122,7 @@ test "the list of people shows family ties and evictions" {
     ATTIC                 In town    Wants      Notes
     Ada      old sailor   1920s-30s  warmth     evicted
     Edith    night nurse  1930s-50s  quiet
-    Tess     clerk        1960s-70s  a dry bed  Ada's heir
+    Tess     clerk        1960s-70s  a dry bed  Ada's barred heir
     """
 }
 
