@@ -197,3 +197,32 @@ test "a job is only said to make no difference if it changes no fact and bars no
     }
   }
 }
+
+// Whether these evictions keep the lodger out of some decade in town, given a fit room and a lease.
+fn is_kept_out(house: House, evictions: [Job], lodger: Lodger) -> Bool {
+  var history = History(House { ..house, mishaps: [] })
+  for job in evictions { _ = history.apply(:do(job)) }
+  for decade in lodger.from..=lodger.until {
+    _ = history.apply(:do(Job { decade, work: :lease(lodger) }))
+    if history.lodger(decade, lodger.room) != lodger { return true }
+  }
+
+  false
+}
+
+test "someone is marked as evicted or barred just when an eviction keeps them out" (seed: Int) {
+  var rng = random.new(seed), history = History(tangled_house(edit rng))
+  for _ in 0..30 { _ = history.apply(random_action(history, edit rng)) }
+
+  lines = people(history)
+  evictions = history.jobs.filter(job => job.work is :evict(_))
+  for lodger in history.house.lodgers {
+    line = lines.first_where(each => each.starts_with("{first_name(lodger)} "))
+      else panic("everyone is listed")
+    is_evicted = evictions.any(job => job.work == :evict(lodger))
+    is_barred = line.ends_with("{lodger.family.first_name}'s barred heir")
+    expect line.ends_with("evicted") == is_evicted and line.contains("barred") == is_barred
+    expect (is_evicted or is_barred) == is_kept_out(history.house, evictions, lodger)
+    expect line.char_count() < 80
+  }
+}
