@@ -22,6 +22,8 @@ None.
 11. `end` or `quit` with a room's name never ends my turn or my game.
 12. If I can pay for a job or an undo that wins at once, other than giving a granddaughter a lease,
     `hint` names a step that wins at once.
+13. `people` marks someone as evicted or barred just when a standing eviction keeps them out of some
+    decade.
 
 ## Other rules that a player would notice
 - The game's `rules` command gives the rules of decay, lodgers, habits, the garden, rent and

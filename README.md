@@ -14,7 +14,7 @@ an undo, but you can do the job again.
 A granddaughter comes by herself if her grandparent was happy here to the end. Whether or not they
 were, you can give her an ordinary lease for any decade that she's in town, though `hint` never
 suggests it. But while her grandparent's eviction stands, she takes no lease, and any that she
-already has is cancelled.
+already has is cancelled. `people` then lists her as their "barred heir", unless she's evicted too.
 
     stet build
     tmp/main       # plays house No. 1
@@ -104,6 +104,9 @@ The random games here mix undos in with their jobs.
 - That a job can't be done again while it stands, so that one undo is always rid of it.
 - That a number's house hasn't changed, for the first hundred numbers.
 - What `jobs` lists, and which step a hint names if none wins at once, or several do.
+- That `people` marks just those whom an eviction keeps out, that a job that "makes no difference"
+  bars no lease, and that undoing a lodger's evictions lifts a refusal that blames them. Each is
+  tried in random games.
 - That the printed report is true. In random games, its lines are read back and compared with the
   facts before and after each job, whether it's done or imagined. Every change has to be told, and
   nothing else, and each cause has to bring its news about by a plain account of the rules. That a

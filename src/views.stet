@@ -101,7 +101,11 @@ pub fn people(history: History) -> List<Text> {
       remarks = if history.is_evicted(lodger, lodger.until) {
         habit_note(lodger) + ["evicted"]
       } else {
-        notes(history.house, lodger)
+        notes(
+          history.house,
+          lodger,
+          is_barred: history.is_grandparent_evicted(lodger, lodger.until),
+        )
       }
 
       rows.push([
@@ -126,11 +130,12 @@ fn habit_note(lodger: Lodger) -> List<Text> {
   if lodger.trade.habit is :harmless { [] } else { [lodger.trade.habit.name] }
 }
 
-// What's true of a lodger in any decade, whatever the player does.
-fn notes(house: House, lodger: Lodger) -> List<Text> {
+// What's true of a lodger in any decade. Only `is_barred` depends on what the player does.
+fn notes(house: House, lodger: Lodger, is_barred: Bool = false) -> List<Text> {
   var found = habit_note(lodger)
   match lodger.arrival {
     :booked => found.push("booked")
+    :granddaughter if is_barred => found.push("{lodger.family.first_name}'s barred heir")
     :granddaughter => found.push("{lodger.family.first_name}'s heir")
     :applicant => {}
   }
