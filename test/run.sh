@@ -61,3 +61,16 @@ test "$(grep -c '^Plant a poplar in the 1920s' out)" = 10000
 } | "$PROGRAM" > out
 test "$(grep -c "Hugo's granddaughter Clare moves into the cellar" out)" = 10000
 test "$(grep -c '^  asking Clare Vane' out)" = 10000
+
+# A very long quit that names a room, and a great many looks at what an eviction bars.
+{
+  printf '%s\n' 'repair drains 1930' 'lease hugo 1930' 'evict hugo 1930' 'undo lease hugo 1930'
+  printf quit
+  yes ' attic' | head -n 2000000 | tr -d '\n'
+  echo
+  yes people | head -n 2000
+  yes jobs | head -n 2000
+} | "$PROGRAM" > out
+expect_text "I don't know that command"
+test "$(grep -c "Hugo's barred heir" out)" = 2000
+test "$(grep -c 'It only bars leases now' out)" = 2000
