@@ -355,7 +355,7 @@ test "a printed report tells just what changed, and truly why, in a tangled hous
 }
 
 // A player who works from the last decade backwards leaves these behind, but random jobs seldom do.
-test "and where leases and repairs are waiting in later decades" (seed: Int) {
+test "a printed report is true where leases and repairs are waiting in later decades" (seed: Int) {
   var rng = random.new(seed), history = History(tangled_house(edit rng))
   for decade in 1..6 {
     for room in Room.all {
@@ -371,7 +371,7 @@ test "and where leases and repairs are waiting in later decades" (seed: Int) {
   audit_reports(history, edit rng)
 }
 
-test "and where many granddaughters have leases" (seed: Int) {
+test "a printed report is true where many granddaughters have leases" (seed: Int) {
   var rng = random.new(seed), history = History(tangled_house(edit rng))
   for heir in history.house.lodgers.filter(each => each.arrival is :granddaughter) {
     for decade in heir.from..=heir.until {
@@ -507,7 +507,7 @@ fn audit_game(take game: Game, turns: Int, edit rng: Rng) {
   }
 }
 
-test "so do the answers in a whole game, and their rent and money are exact" (seed: Int) {
+test "a whole game's reports, rent and money are right, in a tangled house" (seed: Int) {
   var rng = random.new(seed)
   game = Game(tangled_house(edit rng), 12)
 
@@ -515,7 +515,7 @@ test "so do the answers in a whole game, and their rent and money are exact" (se
   if not game.is_won() { audit_game(game, 12, edit rng) }
 }
 
-test "and in a game in a dealt house" (seed: Int) {
+test "a whole game's reports, rent and money are right, in a dealt house" (seed: Int) {
   var rng = random.new(seed)
   audit_game(deal.new_game(seed), 7, edit rng)
 }

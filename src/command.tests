@@ -75,7 +75,7 @@ test "undo needs no job" {
   expect read(line) == :undo(none) and read("imagine {line}") == :imagine_undo(none)
 }
 
-test "but whatever follows it is read as a job, with the same mistakes" {
+test "whatever follows undo is read as a job, with a job's mistakes" {
   verb = each("undo", "imagine undo")
   rest = each("dance", "undo", "end", "the tree", "attic", "imagine plant roses 1920")
   expect read("{verb} {rest}") fails :unknown_command

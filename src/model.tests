@@ -189,7 +189,7 @@ test "history agrees with the plain story after every job" (
   }
 }
 
-test "so does a dealt house, where no evicted lodger's granddaughter ever lives" (seed: Int) {
+test "a dealt house agrees with the plain story, and houses no barred granddaughter" (seed: Int) {
   var history = copy deal.new_game(seed).history, rng = random.new(seed)
   for _ in 0..40 {
     _ = history.apply(random_action(history, edit rng))

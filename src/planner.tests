@@ -46,7 +46,7 @@ test "of two jobs that win at once, the next step is the plan's" {
   expect next_step(game) == :work(:do(Job { decade: 4, work: :plant(:apple) }))
 }
 
-test "so it is of two undos that win at once" {
+test "of two undos that win at once, the next step is the later job's" {
   attic = [Lodger { ..ada, until: 5 }, Lodger { ..ada, family: :hart, until: 5 }]
   evictions = attic.map(lodger => Job { decade: 0, work: :evict(lodger) })
   house = House { lodgers: downstairs + attic, mishaps: [Mishap { decade: 0, part: :roof }] }

@@ -27,7 +27,7 @@ test "a patched roof is followed all the way to a granddaughter" {
     """
 }
 
-test "so is an eviction" {
+test "an eviction is followed all the way to a granddaughter" {
   expect report_of(House { lodgers: [ada, tess] }, Job { decade: 1, work: :evict(ada) }) == """
     1930s      The attic stands empty without Ada, because of your eviction.
     1960s      Ada's granddaughter Tess never moves into the attic, because the
@@ -189,7 +189,7 @@ test "a newcomer's happiness isn't credited to what only the lodger they replace
   ]
 }
 
-test "but it is credited to a cure that the newcomer needs too" {
+test "a newcomer's happiness is credited to a cure that they need too" {
   house = House {
     lodgers: [ada, booked(:webb, :clerk, :attic, 1, 1)],
     mishaps: [Mishap { decade: 0, part: :roof }],
@@ -224,7 +224,7 @@ test "a lodger's leaving isn't blamed on the grandparent of someone who never ha
   ]
 }
 
-test "nor on the mood of whoever had replaced them" {
+test "a lodger's leaving isn't blamed on the mood of whoever had replaced them" {
   house = House { lodgers: [ada, tess, booked(:abara, :baker, :attic, 4, 5)] }
   expect said_of("The attic", house, [Job { decade: 1, work: :evict(ada) }]) == [
     "1930s The attic stands empty without Ada, because of your eviction.",
@@ -375,7 +375,7 @@ fn crowded_history(edit rng: random.Rng) -> History {
   history
 }
 
-test "and in a crowded one" (seed: Int) {
+test "every cause that's given for a complaint or a cure is true, in a crowded house" (seed: Int) {
   var rng = random.new(seed), history = crowded_history(edit rng)
   for _ in 0..60 {
     // Most jobs are only imagined, so that the house keeps its troubles.

@@ -63,7 +63,7 @@ test "an evicted lodger's granddaughter never moves in" {
   expect stay_of(history, tess) == []
 }
 
-test "she comes after all, once each of the evictions is undone" {
+test "a granddaughter comes after all, once each of her grandparent's evictions is undone" {
   var history = History(House { lodgers: [ada, tess] })
   (early, late) = (Job { decade: 0, work: :evict(ada) }, Job { decade: 1, work: :evict(ada) })
   for job in [late, early] { _ = history.apply(:do(job)) }
@@ -114,7 +114,7 @@ test "a lease brings a granddaughter whose grandparent never came, and she stays
   expect stay_of(history, tess) == [4, 5]
 }
 
-test "evicting her grandparent cancels a lease that she already has, until it's undone" {
+test "an eviction cancels a lease that the granddaughter already has, until it's undone" {
   // Ada is happy as a sailor, so that Tess would come anyway, and unhappy as a baker.
   elder = Lodger { ..ada, trade: each(:sailor, :baker) }
   var history = History(House { lodgers: [elder, tess] })
@@ -127,7 +127,7 @@ test "evicting her grandparent cancels a lease that she already has, until it's 
   expect stay_of(history, tess) == [4, 5]
 }
 
-test "her cancelled lease gives way to the next one" {
+test "a granddaughter's cancelled lease gives way to the next one" {
   rival = Lodger { ..tess, family: :webb, arrival: :applicant }
   var history = History(House { lodgers: [ada, rival, tess] })
   for lodger in [tess, rival] {

@@ -97,7 +97,7 @@ test "the hint says to end the turn if the undo has to wait for the rent" {
   expect follow_hints(edit game).contains("You win")
 }
 
-test "the hint is silent if that rent would come too late, or it would take two undos" {
+test "the hint is silent if the rent for an undo would come too late, or it would take two" {
   expect hint(nearly_won(1, ["evict nina 1970"])).starts_with("The house is silent")
   expect hint(nearly_won(3, ["evict nina 1920", "evict cecil 1920"]))
     .starts_with("The house is silent")
@@ -124,7 +124,7 @@ test "a granddaughter's lease meets the usual refusals" {
     == "You evicted Tess, who won't come back unless you undo that."
 }
 
-test "she takes no lease until her grandparent's eviction is undone" {
+test "a granddaughter takes no lease until her grandparent's eviction is undone" {
   var game = Game(House { lodgers: [Lodger { ..ada, trade: :baker }, tess] }, 3)
   _ = answer(edit game, "evict ada 1920")
   expect answer(edit game, each("lease tess 1960", "imagine lease tess 1970"))
@@ -191,7 +191,7 @@ test "a repair that uncovers a complaint is reported as a cure" {
     """
 }
 
-test "so is a cure that uncovers noise, or a want of roses" {
+test "a repair that uncovers noise, or a want of roses, is reported as a cure" {
   expect transcript(7, ["repair roof 1920", "repair boiler 1920"]) == """
     You repair the roof in the 1920s, for £3.
       1920s-70s  The roof is watertight, because of your repair.
@@ -224,7 +224,7 @@ test "so is a cure that uncovers noise, or a want of roses" {
     """
 }
 
-test "so is a cure that's only imagined" {
+test "an imagined repair that uncovers a complaint is reported as a cure" {
   expect transcript(3, ["imagine repair drains 1920"]) == """
     Suppose you repair the drains in the 1920s, for £3.
       1920s-70s  The drains run clear, because of your repair.
@@ -244,7 +244,7 @@ test "so is a cure that's only imagined" {
     """
 }
 
-test "so is a cure that comes through other facts" {
+test "a planting that uncovers a complaint by way of other facts is reported as a cure" {
   expect transcript(36, ["plant poplar 1920"]) == """
     You plant a poplar in the 1920s, for £2.
       1920s      The garden gets a poplar, because of your planting.
@@ -750,7 +750,7 @@ test "a granddaughter with a lease pays and stays on like any lodger" {
     """
 }
 
-test "her lease makes no difference once she'd come by herself" {
+test "a granddaughter's lease makes no difference once she'd come by herself" {
   typed = [
     "repair drains 1930",
     "lease clare 1960",
@@ -798,7 +798,7 @@ test "her lease makes no difference once she'd come by herself" {
     """
 }
 
-test "her lease waits while her room is ruined" {
+test "a granddaughter's lease waits while her room is ruined" {
   typed = [
     "repair drains 1930",
     "lease clare 1960",
@@ -858,7 +858,7 @@ test "her lease waits while her room is ruined" {
     """
 }
 
-test "her lease outranks a lodger who would have stayed on" {
+test "a granddaughter's lease outranks a lodger who would have stayed on" {
   typed = [
     "repair boiler 1920",
     "lease hazel 1950",
@@ -1027,7 +1027,7 @@ test "a refusal says that an eviction can be undone" {
   expect answer(edit game, "undo").contains("Walter stays on in the attic")
 }
 
-test "so does a granddaughter's refusal" {
+test "a granddaughter's refusal says that her grandparent's eviction can be undone" {
   var game = played(1, ["evict vera 1930", "repair boiler 1930"])
   expect respond(edit game, "lease penny 1960").lines
     == ["You evicted Vera, whose granddaughter Penny won't live here unless you undo", "that."]
