@@ -1,13 +1,9 @@
+import ./player { take_steps }
+
 test "a house can be won, by doing what the plan says" (number: Int) {
   var game = new_game(number)
   plan = find_plan(game) else panic("there's a plan")
-  for step in plan.steps {
-    match step {
-      :work(action) => _ = game.work(action)
-      :end_turn => _ = game.end_turn()
-    }
-  }
-
+  take_steps(edit game, plan.steps)
   expect game.is_won()
 }
 

@@ -1,7 +1,7 @@
 // Small houses and shorthands for the other tests.
 import random
 import ./facts { Fact, Subject, Topic }
-import ./game { obstacle }
+import ./game { Game, obstacle }
 import ./history { Cause, History, Rewrite }
 import ./house { Decade, House, Lodger, Mishap, Part, Plant, Room, decade_count }
 import ./jobs { Action, Job, Work }
@@ -35,6 +35,17 @@ pub const edith = Lodger {
   from: 1,
   until: 3,
   arrival: :applicant,
+}
+
+// Moses, Cecil and Nina, who have the attic, the parlour and the cellar throughout.
+pub fn lifelong_lodgers() -> List<Lodger> {
+  Room.all.map(room => Lodger { ..ada, family: Family.all[Int(room)], room, until: 5 })
+}
+
+// A game whose only fault is the 1970s roof. Nobody could replace its three lodgers.
+pub fn nearly_won(turn_limit: Int) -> Game {
+  gale = Mishap { decade: 5, part: :roof }
+  Game(House { lodgers: lifelong_lodgers(), mishaps: [gale] }, turn_limit)
 }
 
 pub fn decades_when(history: History, subject: Subject, fact: Fact) -> List<Int> {

@@ -1,8 +1,7 @@
 import random
-import ./fixtures { ada, cecil, edith, random_action, tangled_house, tess }
-import ./house { Mishap, Room }
+import ./fixtures { ada, cecil, edith, nearly_won, random_action, tangled_house, tess }
+import ./house { Mishap }
 import ./jobs { Work }
-import ./people { Family }
 
 fn small_game() -> Game {
   Game(
@@ -52,8 +51,7 @@ test "a job costs more in a later decade, and has to be paid for" {
 }
 
 test "the game is won when every room is happy in every decade" {
-  lodgers = Room.all.map(room => Lodger { ..ada, family: Family.all[Int(room)], room, until: 5 })
-  var game = Game(House { lodgers, mishaps: [Mishap { decade: 5, part: :roof }] }, 2)
+  var game = nearly_won(2)
   expect happy_count(game.history) == 17 and not game.is_over()
   game.try_work(5, :repair(:roof))
   expect game.is_won() and game.is_over()

@@ -2,6 +2,7 @@ import random
 import ./deal
 import ./fixtures { ada, cecil, edith, random_job }
 import ./house { House, Lodger, Mishap }
+import ./player { take_steps }
 
 const downstairs: List<Lodger> = [
   Lodger { ..cecil, until: 5, arrival: :booked },
@@ -65,12 +66,6 @@ test "a plan that begins with an undo really wins" (seed: Int) {
   }
 
   plan = find_plan_with_undo(game) else return
-  for step in plan.steps {
-    match step {
-      :work(action) => _ = game.work(action)
-      :end_turn => _ = game.end_turn()
-    }
-  }
-
+  take_steps(edit game, plan.steps)
   expect game.is_won()
 }

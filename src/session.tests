@@ -1,10 +1,11 @@
 import random
-import ./fixtures { ada, random_action, random_job, tangled_house, tess }
+import ./fixtures {
+  ada, lifelong_lodgers, nearly_won, random_action, random_job, tangled_house, tess,
+}
 import ./history { History }
-import ./house { House, Lodger, Mishap, Part, Plant, Room }
+import ./house { House, Lodger, Part, Plant }
 import ./people { Family }
-
-fn answer(edit game: Game, line: Str) -> Text { respond(edit game, line).lines.join(" ") }
+import ./player { answer, played, take_steps, transcript }
 
 // Types whatever the hints say, and returns the last answer.
 fn follow_hints(edit game: Game) -> Text {
@@ -41,23 +42,14 @@ test "with no job standing, there's nothing to undo or to imagine undone" {
 }
 
 test "a second undo takes back the job before, and not the first undo" {
-  var game = Game(House { lodgers: [ada] }, 3)
-  for line in ["plant roses 1920", "plant apple 1920", "undo"] { _ = answer(edit game, line) }
+  typed = ["plant roses 1920", "plant apple 1920", "undo"]
+  var game = played(Game(House { lodgers: [ada] }, 3), typed)
   expect answer(edit game, "undo").starts_with("You go back and don't plant roses in the 1920s")
   expect game.history.jobs == []
 }
 
-// A game after these commands, in a house whose only fault is the 1970s roof. Moses, Cecil and Nina
-// have its rooms throughout, and nobody could replace them.
-fn nearly_won(turn_limit: Int, typed: [Str]) -> Game {
-  lodgers = Room.all.map(room => Lodger { ..ada, family: Family.all[Int(room)], room, until: 5 })
-  var game = Game(House { lodgers, mishaps: [Mishap { decade: 5, part: :roof }] }, turn_limit)
-  for line in typed { _ = answer(edit game, line) }
-  game
-}
-
 test "an undo can win the game" {
-  var game = nearly_won(2, ["plant poplar 1920", "end", "repair roof 1970"])
+  var game = played(nearly_won(2), ["plant poplar 1920", "end", "repair roof 1970"])
   reply = respond(edit game, "undo plant poplar 1920")
   expect reply.is_last and reply.lines.join(" ").contains("You win, in 2 turns")
 }
@@ -81,34 +73,33 @@ test "the hint admits it when it sees no way to win" {
 }
 
 test "if no undo wins at once, the hint names none while it sees a win without one" {
-  expect hint(nearly_won(3, ["plant poplar 1920"]))
+  expect hint(played(nearly_won(3), ["plant poplar 1920"]))
     == "The pipes knock out a message: repair the drains in the 1940s."
 }
 
 test "the hint passes over later jobs whose undoing wouldn't help" {
-  var game = nearly_won(3, ["evict nina 1920", "plant roses 1920"])
+  var game = played(nearly_won(3), ["evict nina 1920", "plant roses 1920"])
   expect hint(game) == "The pipes knock out a message: undo evict Nina in the 1920s."
   expect follow_hints(edit game).contains("You win")
 }
 
 test "the hint says to end the turn if the undo has to wait for the rent" {
-  var game = nearly_won(2, ["evict nina 1970"])
+  var game = played(nearly_won(2), ["evict nina 1970"])
   expect hint(game) == "The pipes knock out a message: end turn."
   expect follow_hints(edit game).contains("You win")
 }
 
 test "the hint is silent if the rent for an undo would come too late, or it would take two" {
-  expect hint(nearly_won(1, ["evict nina 1970"])).starts_with("The house is silent")
-  expect hint(nearly_won(3, ["evict nina 1920", "evict cecil 1920"]))
+  expect hint(played(nearly_won(1), ["evict nina 1970"])).starts_with("The house is silent")
+  expect hint(played(nearly_won(3), ["evict nina 1920", "evict cecil 1920"]))
     .starts_with("The house is silent")
 }
 
 test "the hint is silent if only a granddaughter's lease would win" {
   elder = Lodger { ..ada, until: 2, arrival: :applicant }
   heir = Lodger { ..tess, from: 5 }
-  others = Room.all.map(room => {
-    Lodger { ..ada, family: Family.all[Int(room)], room, until: if room is :attic { 4 } else { 5 } }
-  })
+  others = lifelong_lodgers()
+    .map(each => if each.room is :attic { Lodger { ..each, until: 4 } } else { each })
 
   var game = Game(House { lodgers: others + [elder, heir] }, 3)
   expect hint(game).starts_with("The house is silent")
@@ -169,13 +160,6 @@ test "in a careless game, the rent that's announced is paid once and every line 
   }
 
   expect announced == ever_happy.keys().sum(((decade, room)) => [2, 3, 1][room] + decade)
-}
-
-// What a numbered house answers to these commands, with a gap between answers.
-fn transcript(number: Int, typed: [Str]) -> Text {
-  var game = deal.new_game(number), answers = List<Text>()
-  for line in typed { answers.push(respond(edit game, line).lines.join("\n")) }
-  answers.join("\n\n")
 }
 
 test "a repair that uncovers a complaint is reported as a cure" {
@@ -923,13 +907,6 @@ test "quit or end with a room's name is a mistake, and the turn goes on" {
     .ends_with("Turn 2 of 7 | 3 jobs left | £16, and £0 due | 3 of 18 happy")
 }
 
-// A numbered house after these commands.
-fn played(number: Int, typed: [Str]) -> Game {
-  var game = deal.new_game(number)
-  for line in typed { _ = answer(edit game, line) }
-  game
-}
-
 test "the hint isn't silent when the game's last job can win" {
   typed = [
     "repair drains 1920", "repair roof 1920", "plant roses 1920", "lease angus 1940",
@@ -938,7 +915,7 @@ test "the hint isn't silent when the game's last job can win" {
     "repair roof 1960", "plant apple 1940", "plant poplar 1960", "plant apple 1970",
     "plant roses 1940", "plant roses 1970", "plant poplar 1970", "lease sally 1970",
   ]
-  var game = played(67, typed)
+  var game = played(deal.new_game(67), typed)
   expect answer(edit game, "hint") == "The pipes knock out a message: evict Ravi in the 1960s."
   expect answer(edit game, "evict ravi 1960")
     .ends_with("You win, in 7 turns (par is 5) and with £22 in hand.")
@@ -951,7 +928,7 @@ test "the hint names a job that wins at once, and not an undo that costs a turn"
     "repair drains 1960", "lease doris 1940", "lease cecil 1970", "plant apple 1920",
     "plant apple 1930", "lease oskar 1930",
   ]
-  var game = played(2579, typed)
+  var game = played(deal.new_game(2579), typed)
   expect answer(edit game, "hint") == "The pipes knock out a message: evict Oskar in the 1950s."
   expect answer(edit game, "evict oskar 1950")
     .ends_with("You win, in 5 turns (par is 5) and with £46 in hand.")
@@ -964,7 +941,7 @@ test "the hint names an undo that wins at once, though it sees a longer win with
     "repair drains 1940", "lease leo 1970", "repair drains 1950", "lease moses 1940",
     "plant poplar 1960", "evict orla 1960", "plant apple 1940", "plant roses 1950",
   ]
-  var game = played(171, typed)
+  var game = played(deal.new_game(171), typed)
   expect answer(edit game, "hint") == "The pipes knock out a message: undo evict Orla in the 1960s."
   expect answer(edit game, "undo evict orla 1960")
     .ends_with("You win, in 6 turns (par is 5) and with £25 in hand.")
@@ -996,12 +973,7 @@ test "close to a win, a hint that's typed back wins if any job or undo would" (s
   var game = deal.new_game(seed), rng = random.new(seed)
   plan = planner.find_plan(game) else panic("there's a plan")
   some(:work(last)) = plan.steps.last() else panic("a plan ends with a job")
-  for step in plan.steps[..plan.steps.size - 1] {
-    match step {
-      :work(action) => _ = game.work(action)
-      :end_turn => _ = game.end_turn()
-    }
-  }
+  take_steps(edit game, plan.steps[..plan.steps.size - 1])
 
   // A careless job comes before the one that would have won, and more come after it.
   _ = answer(edit game, report.describe(random_job(game.history, edit rng)))
@@ -1021,14 +993,14 @@ test "close to a win, a hint that's typed back wins if any job or undo would" (s
 }
 
 test "a refusal says that an eviction can be undone" {
-  var game = played(1, ["evict walter 1930"])
+  var game = played(deal.new_game(1), ["evict walter 1930"])
   expect answer(edit game, "lease walter 1930")
     == "You evicted Walter, who won't come back unless you undo that."
   expect answer(edit game, "undo").contains("Walter stays on in the attic")
 }
 
 test "a granddaughter's refusal says that her grandparent's eviction can be undone" {
-  var game = played(1, ["evict vera 1930", "repair boiler 1930"])
+  var game = played(deal.new_game(1), ["evict vera 1930", "repair boiler 1930"])
   expect respond(edit game, "lease penny 1960").lines
     == ["You evicted Vera, whose granddaughter Penny won't live here unless you undo", "that."]
 }
@@ -1054,7 +1026,7 @@ test "a refusal that blames an eviction offers an undo, and undoing lifts it" (s
 
 test "the eviction of someone who now never lived here still bars leases" {
   typed = ["repair drains 1930", "lease hugo 1930", "evict hugo 1930", "undo lease hugo 1930"]
-  var game = played(1, typed)
+  var game = played(deal.new_game(1), typed)
   expect respond(edit game, "jobs").lines == [
     "Repair the drains in the 1930s, £4.",
     "Evict Hugo in the 1930s, £4. It only bars leases now.",
@@ -1067,17 +1039,17 @@ test "the eviction of someone who now never lived here still bars leases" {
 }
 
 test "a granddaughter is listed as barred until her grandparent's eviction is undone" {
-  var game = played(1, ["evict vera 1930", "repair boiler 1930"])
+  var game = played(deal.new_game(1), ["evict vera 1930", "repair boiler 1930"])
   expect respond(edit game, "people").lines
     .has("Penny    birdwatcher    1960s-70s  a poplar     Vera's barred heir")
 
-  for line in ["end", "undo evict vera 1930"] { _ = answer(edit game, line) }
+  game = played(game, ["end", "undo evict vera 1930"])
   expect respond(edit game, "people").lines
     .has("Penny    birdwatcher    1960s-70s  a poplar     Vera's heir")
 }
 
 test "a barred granddaughter's habit is still listed" {
-  var game = played(1, ["evict walter 1930"])
+  var game = played(deal.new_game(1), ["evict walter 1930"])
   expect respond(edit game, "people").lines
     .has("Dawn     retired vicar  1960s-70s  warmth       gardening, Walter's barred heir")
 }
