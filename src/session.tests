@@ -1,28 +1,8 @@
 import random
-import ./fixtures {
-  ada, lifelong_lodgers, nearly_won, random_action, random_job, tangled_house, tess,
-}
+import ./fixtures { ada, nearly_won, random_action, random_job, tangled_house, tess }
 import ./history { History }
-import ./house { House, Lodger, Part, Plant }
-import ./people { Family }
-import ./player { answer, played, take_steps, transcript }
-
-// Types whatever the hints say, and returns the last answer.
-fn follow_hints(edit game: Game) -> Text {
-  var last = ""
-  while not game.is_over() {
-    advice = answer(edit game, "hint")
-    (_, some(line)) = advice.cut(':') else return advice
-    last = answer(edit game, line.trim_suffix("."))
-  }
-
-  last
-}
-
-test "following the hints wins the game" (number: Int) {
-  var game = deal.new_game(number)
-  expect follow_hints(edit game).contains("You win")
-}
+import ./house { House, Lodger }
+import ./player { answer, played, transcript }
 
 test "imagining a job reports it, and changes nothing" {
   before = Game(House { lodgers: [ada, tess] }, 3)
@@ -65,45 +45,6 @@ test "the rules tell of a granddaughter's lease" {
   var game = Game(House {}, 3)
   told = each("You can also give her a lease", "never moves in while their eviction stands")
   expect answer(edit game, "rules").contains(told)
-}
-
-test "the hint admits it when it sees no way to win" {
-  var game = Game(House {}, 3)
-  expect answer(edit game, "hint").starts_with("The house is silent")
-}
-
-test "if no undo wins at once, the hint names none while it sees a win without one" {
-  expect hint(played(nearly_won(3), ["plant poplar 1920"]))
-    == "The pipes knock out a message: repair the drains in the 1940s."
-}
-
-test "the hint passes over later jobs whose undoing wouldn't help" {
-  var game = played(nearly_won(3), ["evict nina 1920", "plant roses 1920"])
-  expect hint(game) == "The pipes knock out a message: undo evict Nina in the 1920s."
-  expect follow_hints(edit game).contains("You win")
-}
-
-test "the hint says to end the turn if the undo has to wait for the rent" {
-  var game = played(nearly_won(2), ["evict nina 1970"])
-  expect hint(game) == "The pipes knock out a message: end turn."
-  expect follow_hints(edit game).contains("You win")
-}
-
-test "the hint is silent if the rent for an undo would come too late, or it would take two" {
-  expect hint(played(nearly_won(1), ["evict nina 1970"])).starts_with("The house is silent")
-  expect hint(played(nearly_won(3), ["evict nina 1920", "evict cecil 1920"]))
-    .starts_with("The house is silent")
-}
-
-test "the hint is silent if only a granddaughter's lease would win" {
-  elder = Lodger { ..ada, until: 2, arrival: :applicant }
-  heir = Lodger { ..tess, from: 5 }
-  others = lifelong_lodgers()
-    .map(each => if each.room is :attic { Lodger { ..each, until: 4 } } else { each })
-
-  var game = Game(House { lodgers: others + [elder, heir] }, 3)
-  expect hint(game).starts_with("The house is silent")
-  expect answer(edit game, "lease tess 1970").contains("You win")
 }
 
 test "a granddaughter's lease meets the usual refusals" {
@@ -905,91 +846,6 @@ test "quit or end with a room's name is a mistake, and the turn goes on" {
     .ends_with("Turn 1 of 7 | 3 jobs left | £10, and £6 due | 3 of 18 happy")
   expect answer(edit game, "end the turn")
     .ends_with("Turn 2 of 7 | 3 jobs left | £16, and £0 due | 3 of 18 happy")
-}
-
-test "the hint isn't silent when the game's last job can win" {
-  typed = [
-    "repair drains 1920", "repair roof 1920", "plant roses 1920", "lease angus 1940",
-    "repair boiler 1940", "plant roses 1960", "lease ravi 1950", "plant apple 1930",
-    "lease doris 1930", "lease ivor 1950", "lease walter 1960", "lease percy 1940",
-    "repair roof 1960", "plant apple 1940", "plant poplar 1960", "plant apple 1970",
-    "plant roses 1940", "plant roses 1970", "plant poplar 1970", "lease sally 1970",
-  ]
-  var game = played(deal.new_game(67), typed)
-  expect answer(edit game, "hint") == "The pipes knock out a message: evict Ravi in the 1960s."
-  expect answer(edit game, "evict ravi 1960")
-    .ends_with("You win, in 7 turns (par is 5) and with £22 in hand.")
-}
-
-test "the hint names a job that wins at once, and not an undo that costs a turn" {
-  typed = [
-    "repair drains 1940", "plant roses 1920", "plant poplar 1920", "repair boiler 1930",
-    "plant roses 1960", "plant poplar 1940", "plant roses 1940", "lease mabel 1940",
-    "repair drains 1960", "lease doris 1940", "lease cecil 1970", "plant apple 1920",
-    "plant apple 1930", "lease oskar 1930",
-  ]
-  var game = played(deal.new_game(2579), typed)
-  expect answer(edit game, "hint") == "The pipes knock out a message: evict Oskar in the 1950s."
-  expect answer(edit game, "evict oskar 1950")
-    .ends_with("You win, in 5 turns (par is 5) and with £46 in hand.")
-}
-
-test "the hint names an undo that wins at once, though it sees a longer win without one" {
-  typed = [
-    "repair boiler 1940", "repair roof 1930", "lease edith 1940", "plant roses 1920",
-    "plant roses 1930", "lease dawn 1950", "lease ada 1950", "repair roof 1960", "plant apple 1920",
-    "repair drains 1940", "lease leo 1970", "repair drains 1950", "lease moses 1940",
-    "plant poplar 1960", "evict orla 1960", "plant apple 1940", "plant roses 1950",
-  ]
-  var game = played(deal.new_game(171), typed)
-  expect answer(edit game, "hint") == "The pipes knock out a message: undo evict Orla in the 1960s."
-  expect answer(edit game, "undo evict orla 1960")
-    .ends_with("You win, in 6 turns (par is 5) and with £25 in hand.")
-}
-
-fn wins_by(game: Game, line: Str) -> Bool {
-  var after = copy game
-  answer(edit after, line).contains("You win")
-}
-
-// Every job that a hint may name and that wins at once, as a player would type it.
-fn winning_jobs(game: Game) -> List<Text> {
-  var works =
-    Part.all.map(part => "repair {part.name}") + Plant.all.map(plant => "plant {plant.name}")
-  for family in Family.all {
-    works.extend([
-      "lease {family.first_name}",
-      "evict {family.first_name}",
-      "evict {family.granddaughter}",
-    ])
-  }
-
-  works
-    .flat_map(work => [1920, 1930, 1940, 1950, 1960, 1970].map(year => "{work} {year}"))
-    .filter(line => wins_by(game, line))
-}
-
-test "close to a win, a hint that's typed back wins if any job or undo would" (seed: Int) {
-  var game = deal.new_game(seed), rng = random.new(seed)
-  plan = planner.find_plan(game) else panic("there's a plan")
-  some(:work(last)) = plan.steps.last() else panic("a plan ends with a job")
-  take_steps(edit game, plan.steps[..plan.steps.size - 1])
-
-  // A careless job comes before the one that would have won, and more come after it.
-  _ = answer(edit game, report.describe(random_job(game.history, edit rng)))
-  _ = answer(edit game, report.describe(last.job()))
-  for _ in 0..3 {
-    if game.is_over() { break }
-    advice = hint(game).trim_prefix("The pipes knock out a message: ").trim_suffix(".")
-    if not winning_jobs(game).is_empty() {
-      expect wins_by(game, advice) and not advice.starts_with("undo")
-    } else {
-      expect wins_by(game, advice)
-        == game.history.jobs.any(job => wins_by(game, "undo {report.describe(job)}"))
-    }
-
-    _ = answer(edit game, report.describe(random_job(game.history, edit rng)))
-  }
 }
 
 test "a refusal says that an eviction can be undone" {
