@@ -37,6 +37,11 @@ pub const edith = Lodger {
   arrival: :applicant,
 }
 
+// Ada is cold in the 1930s, and the parlour is ruined after that.
+pub fn small_house() -> House {
+  House { lodgers: [ada, tess, cecil, edith], mishaps: [Mishap { decade: 1, part: :boiler }] }
+}
+
 // Moses, Cecil and Nina, who have the attic, the parlour and the cellar throughout.
 pub fn lifelong_lodgers() -> List<Lodger> {
   Room.all.map(room => Lodger { ..ada, family: Family.all[Int(room)], room, until: 5 })

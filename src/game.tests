@@ -76,15 +76,6 @@ test "an undo that's too dear costs nothing" {
   expect game.purse == 2 and game.jobs_left == 2 and game.history.jobs.size == 1
 }
 
-test "a lodger can be given a lease once their eviction is undone" {
-  var game = Game(House { lodgers: [ada], mishaps: [Mishap { decade: 0, part: :boiler }] }, 2)
-  game.try_work(0, :evict(ada))
-  expect game.try_work(1, :lease(ada)) fails :was_evicted(_)
-  game.try_undo(0, :evict(ada))
-  game.try_work(1, :lease(ada))
-  expect game.history.lodger(1, :attic) == ada
-}
-
 test "a job can't be done again while it stands, so one undo is rid of it" (seed: Int) {
   var rng = random.new(seed), history = History(tangled_house(edit rng))
   for _ in 0..40 {

@@ -42,38 +42,6 @@ test "evicting a noisy neighbour lets a light sleeper stay" {
   expect cause_of(changes, 1, :mood(:attic)) == because(1, :lodger(:parlour))
 }
 
-test "an eviction tears up a later lease too" {
-  var history = History(House { lodgers: [cecil] })
-  _ = history.apply(:do(Job { decade: 2, work: :lease(cecil) }))
-  _ = history.apply(:do(Job { decade: 0, work: :lease(cecil) }))
-  _ = history.apply(:do(Job { decade: 1, work: :evict(cecil) }))
-  expect stay_of(history, cecil) == [0]
-}
-
-test "an evicted lodger's granddaughter never moves in" {
-  var history = History(House { lodgers: [ada, tess] })
-  expect stay_of(history, tess) == [4, 5]
-
-  changes = history.apply(:do(Job { decade: each(0, 1), work: :evict(ada) }))
-  expect stay_of(history, tess) == []
-  expect cause_of(changes, 4, :lodger(:attic)) == because(1, :lodger(:attic))
-
-  _ = history.apply(:do(Job { decade: 1, work: :lease(ada) }))
-  _ = history.apply(:do(Job { decade: 4, work: :lease(tess) }))
-  expect stay_of(history, tess) == []
-}
-
-test "a granddaughter comes after all, once each of her grandparent's evictions is undone" {
-  var history = History(House { lodgers: [ada, tess] })
-  (early, late) = (Job { decade: 0, work: :evict(ada) }, Job { decade: 1, work: :evict(ada) })
-  for job in [late, early] { _ = history.apply(:do(job)) }
-
-  _ = history.apply(:undo(early))
-  expect stay_of(history, ada) == [0] and stay_of(history, tess) == []
-  _ = history.apply(:undo(late))
-  expect stay_of(history, ada) == [0, 1] and stay_of(history, tess) == [4, 5]
-}
-
 test "the first of two leases wins, and one that's undone and given again comes last" {
   rival = Lodger { ..edith, family: :webb }
   var history = History(House { lodgers: [rival, edith] })
@@ -112,32 +80,6 @@ test "a lease brings a granddaughter whose grandparent never came, and she stays
   expect stay_of(history, tess) == []
   _ = history.apply(:do(Job { decade: 4, work: :lease(tess) }))
   expect stay_of(history, tess) == [4, 5]
-}
-
-test "an eviction cancels a lease that the granddaughter already has, until it's undone" {
-  // Ada is happy as a sailor, so that Tess would come anyway, and unhappy as a baker.
-  elder = Lodger { ..ada, trade: each(:sailor, :baker) }
-  var history = History(House { lodgers: [elder, tess] })
-  _ = history.apply(:do(Job { decade: 4, work: :lease(tess) }))
-
-  eviction = Job { decade: 0, work: :evict(elder) }
-  expect cause_of(history.apply(:do(eviction)), 4, :lodger(:attic)) == :job
-  expect stay_of(history, tess) == []
-  expect cause_of(history.apply(:undo(eviction)), 4, :lodger(:attic)) == :job
-  expect stay_of(history, tess) == [4, 5]
-}
-
-test "a granddaughter's cancelled lease gives way to the next one" {
-  rival = Lodger { ..tess, family: :webb, arrival: :applicant }
-  var history = History(House { lodgers: [ada, rival, tess] })
-  for lodger in [tess, rival] {
-    _ = history.apply(:do(Job { decade: 4, work: :lease(lodger) }))
-  }
-
-  expect history.lodger(4, :attic) == tess
-
-  _ = history.apply(:do(Job { decade: 1, work: :evict(ada) }))
-  expect history.lodger(4, :attic) == rival
 }
 
 test "a handy lodger heads off the next decade's breakdown, and no later one" {

@@ -204,7 +204,7 @@ fn hint(game: Game) -> Text {
   }
 }
 
-fn excuse(job: Job, refusal: Refusal) -> Text {
+pub fn excuse(job: Job, refusal: Refusal) -> Text {
   when = decade_name(job.decade)
   match refusal {
     :game_over => "The doors have closed."

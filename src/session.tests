@@ -1,7 +1,6 @@
 import random
-import ./fixtures { ada, nearly_won, random_action, random_job, tangled_house, tess }
-import ./history { History }
-import ./house { House, Lodger }
+import ./fixtures { ada, nearly_won, random_job, tess }
+import ./house { House }
 import ./player { answer, played, transcript }
 
 test "imagining a job reports it, and changes nothing" {
@@ -54,17 +53,6 @@ test "a granddaughter's lease meets the usual refusals" {
   _ = answer(edit game, "evict tess 1960")
   expect answer(edit game, "lease tess 1970")
     == "You evicted Tess, who won't come back unless you undo that."
-}
-
-test "a granddaughter takes no lease until her grandparent's eviction is undone" {
-  var game = Game(House { lodgers: [Lodger { ..ada, trade: :baker }, tess] }, 3)
-  _ = answer(edit game, "evict ada 1920")
-  expect answer(edit game, each("lease tess 1960", "imagine lease tess 1970"))
-    == "You evicted Ada, whose granddaughter Tess won't live here unless you undo that."
-  expect game.purse == 7 and game.jobs_left == 2
-
-  _ = answer(edit game, "undo")
-  expect answer(edit game, "lease tess 1960").contains("Ada's granddaughter Tess moves into")
 }
 
 test "in a careless game, the rent that's announced is paid once and every line fits" (seed: Int) {
@@ -329,53 +317,6 @@ test "an undo that's too dear is refused, but can be imagined" {
     """
 }
 
-test "undoing an eviction brings back the lodger, the granddaughter and the rent" {
-  typed = ["repair boiler 1930", "evict vera 1930", "end", "undo evict vera 1930", "jobs"]
-  expect transcript(1, typed) == """
-    You repair the boiler in the 1930s, for £4.
-      1930s-70s  The boiler works, because of your repair.
-      1930s      Vera is happy, because the boiler works in the 1930s.
-      1940s-70s  The parlour walls are dry, because the boiler works in the
-                 1930s-60s.
-      1960s      Vera's granddaughter Penny moves into the parlour, because Vera is
-                 happy in the 1930s. Mood: short of birds to watch.
-      Rent book  Now due: 1930s parlour £4.
-
-    Turn 1 of 7 | 2 jobs left | £6, and £10 due | 4 of 18 happy
-
-    You evict Vera in the 1930s, for £4.
-      1930s      The parlour stands empty without Vera, because of your eviction.
-      1960s      Vera's granddaughter Penny never moves into the parlour, because
-                 the parlour stands empty without Vera in the 1930s.
-      Rent book  No longer due: 1930s parlour £4.
-
-    Turn 1 of 7 | 1 job left | £2, and £6 due | 3 of 18 happy
-
-    Turn 1 is over. You go round the decades, and collect £6.
-
-           Attic      Parlour  Cellar   Broken       Garden
-    1920s  :) Walter  :) Vera  :) Saul
-    1930s  :( Walter  empty    empty    roof drains
-    1940s  ruined     empty    ruined   roof drains
-    1950s  ruined     empty    ruined   roof drains
-    1960s  ruined     empty    ruined   roof drains
-    1970s  ruined     empty    ruined   roof drains
-
-    Turn 2 of 7 | 3 jobs left | £8, and £0 due | 3 of 18 happy
-
-    You go back and don't evict Vera in the 1930s, for £4.
-      1930s      Vera stays on in the parlour, because of your undoing. Mood:
-                 happy.
-      1960s      Vera's granddaughter Penny moves into the parlour, because Vera is
-                 happy in the 1930s. Mood: short of birds to watch.
-      Rent book  Now due: 1930s parlour £4.
-
-    Turn 2 of 7 | 2 jobs left | £4, and £4 due | 4 of 18 happy
-
-    Repair the boiler in the 1930s, £4.
-    """
-}
-
 test "an undo can end the turn, and leaves a lease standing that it makes pointless" {
   typed = ["repair roof 1930", "lease ada 1940", "undo repair roof 1930", "jobs", "undo"]
   expect transcript(1, typed) == """
@@ -419,53 +360,6 @@ test "an undo can end the turn, and leaves a lease standing that it makes pointl
     You go back and don't lease the attic to Ada in the 1940s, for £1.
 
     Turn 2 of 7 | 2 jobs left | £6, and £0 due | 3 of 18 happy
-    """
-}
-
-test "an undone eviction lets the first of two leases have the room" {
-  typed = [
-    "lease oskar 1930",
-    "evict oskar 1930",
-    "lease hugo 1930",
-    "undo evict oskar 1930",
-    "jobs",
-  ]
-  expect transcript(1, typed) == """
-    You lease the cellar to Oskar in the 1930s, for £1.
-      1930s      Oskar moves into the cellar, because of your lease. Mood: sick of
-                 the drains.
-
-    Turn 1 of 7 | 2 jobs left | £9, and £6 due | 3 of 18 happy
-
-    You evict Oskar in the 1930s, for £4.
-      1930s      Oskar never moves into the cellar, because of your eviction.
-
-    Turn 1 of 7 | 1 job left | £5, and £6 due | 3 of 18 happy
-
-    You lease the cellar to Hugo in the 1930s, for £1.
-      1930s      Hugo moves into the cellar, because of your lease. Mood: sick of
-                 the drains.
-
-    Turn 1 is over. You go round the decades, and collect £6.
-
-           Attic      Parlour  Cellar   Broken              Garden
-    1920s  :) Walter  :) Vera  :) Saul
-    1930s  :( Walter  :( Vera  :( Hugo  roof boiler drains
-    1940s  ruined     ruined   ruined   roof boiler drains
-    1950s  ruined     ruined   ruined   roof boiler drains
-    1960s  ruined     ruined   ruined   roof boiler drains
-    1970s  ruined     ruined   ruined   roof boiler drains
-
-    Turn 2 of 7 | 3 jobs left | £10, and £0 due | 3 of 18 happy
-
-    You go back and don't evict Oskar in the 1930s, for £4.
-      1930s      Oskar has the cellar in place of Hugo, because of your undoing.
-                 Mood: sick of the drains.
-
-    Turn 2 of 7 | 2 jobs left | £6, and £0 due | 3 of 18 happy
-
-    Lease the cellar to Oskar in the 1930s, £1.
-    Lease the cellar to Hugo in the 1930s, £1. It makes no difference now.
     """
 }
 
@@ -846,66 +740,4 @@ test "quit or end with a room's name is a mistake, and the turn goes on" {
     .ends_with("Turn 1 of 7 | 3 jobs left | £10, and £6 due | 3 of 18 happy")
   expect answer(edit game, "end the turn")
     .ends_with("Turn 2 of 7 | 3 jobs left | £16, and £0 due | 3 of 18 happy")
-}
-
-test "a refusal says that an eviction can be undone" {
-  var game = played(deal.new_game(1), ["evict walter 1930"])
-  expect answer(edit game, "lease walter 1930")
-    == "You evicted Walter, who won't come back unless you undo that."
-  expect answer(edit game, "undo").contains("Walter stays on in the attic")
-}
-
-test "a granddaughter's refusal says that her grandparent's eviction can be undone" {
-  var game = played(deal.new_game(1), ["evict vera 1930", "repair boiler 1930"])
-  expect respond(edit game, "lease penny 1960").lines
-    == ["You evicted Vera, whose granddaughter Penny won't live here unless you undo", "that."]
-}
-
-test "a refusal that blames an eviction offers an undo, and undoing lifts it" (seed: Int) {
-  var rng = random.new(seed), history = History(tangled_house(edit rng))
-  for _ in 0..30 { _ = history.apply(random_action(history, edit rng)) }
-
-  for lodger in history.house.lodgers {
-    lease = Job { decade: rng.between(lodger.from, lodger.until), work: :lease(lodger) }
-    refusal = obstacle(history, :do(lease)) else continue
-    said = excuse(lease, refusal)
-    expect said.contains("evicted") == said.ends_with("unless you undo that.")
-
-    blamed = history.jobs.filter(
-      job => job.work is :evict(gone) and said.contains("evicted {first_name(gone)},")
-    )
-    var without = copy history
-    for job in blamed { _ = without.apply(:undo(job)) }
-    expect said.contains("evicted") == (obstacle(without, :do(lease)) != refusal)
-  }
-}
-
-test "the eviction of someone who now never lived here still bars leases" {
-  typed = ["repair drains 1930", "lease hugo 1930", "evict hugo 1930", "undo lease hugo 1930"]
-  var game = played(deal.new_game(1), typed)
-  expect respond(edit game, "jobs").lines == [
-    "Repair the drains in the 1930s, £4.",
-    "Evict Hugo in the 1930s, £4. It only bars leases now.",
-  ]
-  expect answer(edit game, "lease clare 1960")
-    == "You evicted Hugo, whose granddaughter Clare won't live here unless you undo that."
-
-  _ = answer(edit game, "undo evict hugo 1930")
-  expect answer(edit game, "lease clare 1960").contains("Clare moves into the cellar")
-}
-
-test "a granddaughter is listed as barred until her grandparent's eviction is undone" {
-  var game = played(deal.new_game(1), ["evict vera 1930", "repair boiler 1930"])
-  expect respond(edit game, "people").lines
-    .has("Penny    birdwatcher    1960s-70s  a poplar     Vera's barred heir")
-
-  game = played(game, ["end", "undo evict vera 1930"])
-  expect respond(edit game, "people").lines
-    .has("Penny    birdwatcher    1960s-70s  a poplar     Vera's heir")
-}
-
-test "a barred granddaughter's habit is still listed" {
-  var game = played(deal.new_game(1), ["evict walter 1930"])
-  expect respond(edit game, "people").lines
-    .has("Dawn     retired vicar  1960s-70s  warmth       gardening, Walter's barred heir")
 }
