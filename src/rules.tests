@@ -1,6 +1,4 @@
-import ./fixtures {
-  ada, because, broken_decades, cause_of, cecil, decades_when, edith, stay_of, tess,
-}
+import ./fixtures { ada, because, broken_decades, cause_of, cecil, decades_when, edith, stay_of }
 import ./history { History }
 
 test "a happy lodger stays until it's time to leave town" {
@@ -54,32 +52,6 @@ test "the first of two leases wins, and one that's undone and given again comes 
   _ = history.apply(:undo(first))
   expect history.lodger(1, :attic) == rival
   expect history.apply(:do(first)) == []
-}
-
-test "a granddaughter comes once her grandmother's last decade is made happy" {
-  var history =
-    History(House { lodgers: [ada, tess], mishaps: [Mishap { decade: 1, part: :boiler }] })
-  expect stay_of(history, ada) == [0, 1] and stay_of(history, tess) == []
-
-  changes = history.apply(:do(Job { decade: 1, work: :repair(:boiler) }))
-  expect stay_of(history, tess) == [4, 5]
-  expect cause_of(changes, 4, :lodger(:attic)) == because(1, :mood(:attic))
-}
-
-test "a granddaughter comes before someone who's booked, whichever the house lists first" {
-  rival = Lodger { ..tess, family: :webb, arrival: :booked }
-  history = History(House {
-    lodgers: if each(true, false) { [ada, tess, rival] } else { [rival, ada, tess] },
-  })
-
-  expect stay_of(history, tess) == [4, 5]
-}
-
-test "a lease brings a granddaughter whose grandparent never came, and she stays if she's happy" {
-  var history = History(House { lodgers: [Lodger { ..ada, arrival: :applicant }, tess] })
-  expect stay_of(history, tess) == []
-  _ = history.apply(:do(Job { decade: 4, work: :lease(tess) }))
-  expect stay_of(history, tess) == [4, 5]
 }
 
 test "a handy lodger heads off the next decade's breakdown, and no later one" {

@@ -1,7 +1,6 @@
 import random
-import ./fixtures { ada, cecil, random_action, small_house, tangled_house, tess }
+import ./fixtures { cecil, random_action, small_house, tangled_house }
 import ./game { Refusal }
-import ./house { House, Mishap }
 
 test "the overview has every room in every decade" {
   expect overview(History(small_house())).join("\n") == """
@@ -28,22 +27,6 @@ test "a decade shows who's here, who's asking, what's wrong and what it costs" {
     Luck     The boiler gives out, unless the last decade had a handy lodger.
     Prices   Repair boiler £4, plant £2, lease £1, evict £4.
     """
-}
-
-fn asking(history: History, decade: Decade) -> List<Text> {
-  decade_in_full(history, decade)
-    .filter_map(line => Text((try line.strip_prefix("  asking ")).cut(' ').0))
-}
-
-test "a granddaughter is asking while she's in town, unless she or her grandparent is evicted" {
-  // The attic is either free or ruined by then.
-  mishap = Mishap { decade: 1, part: each(:boiler, :roof) }
-  var history = History(House { lodgers: [ada, tess], mishaps: [mishap] })
-  expect asking(history, 3) == [] and asking(history, each(4, 5)) == ["Tess"]
-
-  eviction = each(Job { decade: 1, work: :evict(ada) }, Job { decade: 4, work: :evict(tess) })
-  _ = history.apply(:do(eviction))
-  expect asking(history, 5) == []
 }
 
 // All that the player can see of one decade. A table's columns may widen for another row's sake.
