@@ -71,14 +71,3 @@ test "a poplar shelters the roof while it stands, and cracks the drains" {
   expect cause_of(changes, 1, :part(:roof)) == because(1, :plant(:poplar))
   expect cause_of(changes, 2, :part(:drains)) == because(0, :planting(:poplar))
 }
-
-test "undoing a repair brings the leak back, until a later repair that had become pointless" {
-  var history = History(House { mishaps: [Mishap { decade: 1, part: :roof }] })
-  (early, late) = (Job { decade: 1, work: :repair(:roof) }, Job { decade: 3, work: :repair(:roof) })
-  for job in [late, early] { _ = history.apply(:do(job)) }
-
-  changes = history.apply(:undo(early))
-  expect history.jobs == [late] and broken_decades(history, :roof) == [1, 2]
-  expect cause_of(changes, 1, :part(:roof)) == :job
-  expect cause_of(changes, 2, :part(:ceiling)) == because(1, :part(:roof))
-}

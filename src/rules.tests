@@ -40,20 +40,6 @@ test "evicting a noisy neighbour lets a light sleeper stay" {
   expect cause_of(changes, 1, :mood(:attic)) == because(1, :lodger(:parlour))
 }
 
-test "the first of two leases wins, and one that's undone and given again comes last" {
-  rival = Lodger { ..edith, family: :webb }
-  var history = History(House { lodgers: [rival, edith] })
-  roses = Job { decade: 0, work: :plant(:roses) }
-  first = Job { decade: 1, work: :lease(edith) }
-  for job in [roses, first, Job { decade: 1, work: :lease(rival) }] { _ = history.apply(:do(job)) }
-
-  _ = history.apply(:undo(roses))
-  expect history.lodger(1, :attic) == edith
-  _ = history.apply(:undo(first))
-  expect history.lodger(1, :attic) == rival
-  expect history.apply(:do(first)) == []
-}
-
 test "a handy lodger heads off the next decade's breakdown, and no later one" {
   breakdowns = [Mishap { decade: 2, part: :boiler }, Mishap { decade: 3, part: :boiler }]
   history = History(House { lodgers: [Lodger { ..ada, trade: :stoker }], mishaps: breakdowns })

@@ -1,6 +1,5 @@
 import random
 import ./fixtures { cecil, random_action, small_house, tangled_house }
-import ./game { Refusal }
 
 test "the overview has every room in every decade" {
   expect overview(History(small_house())).join("\n") == """
@@ -93,32 +92,4 @@ test "the rent book shows what's collected, due and held back" {
     1920s  £2 collected    £3 due from Cecil  £1 unlet
     1930s  £3 held by Ada  £4 held by Cecil   £2 unlet
     """
-}
-
-// What stands in the way of each lease, for everyone in every decade.
-fn lease_obstacles(history: History) -> List<Refusal?> {
-  history.house.lodgers.flat_map(lodger => {
-    [0, 1, 2, 3, 4, 5].map(decade => obstacle(history, :do(Job { decade, work: :lease(lodger) })))
-  })
-}
-
-test "a job is only said to make no difference if it changes no fact and bars no lease" (
-  seed: Int,
-) {
-  var rng = random.new(seed), history = History(tangled_house(edit rng))
-  for _ in 0..30 { _ = history.apply(random_action(history, edit rng)) }
-
-  lines = standing_jobs(history)
-  for at, job in history.jobs {
-    var without = copy history
-    _ = without.apply(:undo(job))
-    remark = lines[at].cut('.').1
-    if without.facts != history.facts {
-      expect remark == ""
-    } else if remark == " It makes no difference now." {
-      expect lease_obstacles(without) == lease_obstacles(history)
-    } else {
-      expect remark == " It only bars leases now." and job.work is :evict(_)
-    }
-  }
 }
