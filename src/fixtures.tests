@@ -37,6 +37,10 @@ pub const edith = Lodger {
   arrival: :applicant,
 }
 
+pub fn booked(family: Family, trade: Trade, room: Room, from: Decade, until: Decade) -> Lodger {
+  Lodger { family, trade, room, from, until, arrival: :booked }
+}
+
 // Ada is cold in the 1930s, and the parlour is ruined after that.
 pub fn small_house() -> House {
   House { lodgers: [ada, tess, cecil, edith], mishaps: [Mishap { decade: 1, part: :boiler }] }

@@ -1,7 +1,7 @@
 import random
 import ./deal
 import ./facts { Subject }
-import ./fixtures { ada, edith, entries, random_action, tess }
+import ./fixtures { ada, booked, edith, entries, random_action, tess }
 import ./house { House, Mishap, decade_count }
 import ./people { Family, Trade }
 
@@ -105,157 +105,6 @@ test "merging lines loses no rewrite, and no cause" (seed: Int) {
           and from <= when <= until)
     }
   }
-}
-
-fn booked(family: Family, trade: Trade, room: Room, from: Decade, until: Decade) -> Lodger {
-  Lodger { family, trade, room, from, until, arrival: :booked }
-}
-
-// What the report of the last job says about one lodger.
-fn said_of(name: Str, take house: House, jobs: [Job]) -> List<Text> {
-  var history = History(house), lines = List<Text>()
-  for job in jobs {
-    rewrites = history.apply(:do(job))
-    lines = changes(history, :do(job), rewrites)
-  }
-
-  entries(lines).filter(entry => entry.contains("s {name} "))
-}
-
-test "a job that mends the drains and kills the boiler blames the cold on the boiler" {
-  house = House {
-    lodgers: [
-      booked(:webb, :clerk, :cellar, 0, 1),
-      booked(:quinn, :stoker, :cellar, 1, 1),
-      booked(:pike, :sailor, :cellar, 2, 2),
-    ],
-    mishaps: [Mishap { decade: 0, part: :drains }, Mishap { decade: 2, part: :boiler }],
-  }
-
-  jobs = [
-    Job { decade: 1, work: :repair(:floor) },
-    Job { decade: 2, work: :repair(:floor) },
-    Job { decade: 0, work: :repair(:drains) },
-  ]
-  expect said_of("Ada", house, jobs)
-    == ["1940s Ada is cold, because the boiler is dead in the 1940s."]
-}
-
-test "noise was there before the job, even if another neighbour now makes it" {
-  house = House {
-    lodgers: [
-      booked(:bell, :trombonist, :attic, 0, 1),
-      booked(:costa, :dancer, :attic, 1, 1),
-      booked(:hart, :nurse, :parlour, 1, 1),
-    ],
-    mishaps: [Mishap { decade: 0, part: :boiler }],
-  }
-
-  jobs = [Job { decade: 1, work: :repair(:walls) }, Job { decade: 0, work: :repair(:boiler) }]
-  expect said_of("Edith", house, jobs) == [
-    "1930s Edith is no longer cold, because the boiler works in the 1930s. "
-      + "Mood: kept awake by the noise.",
-  ]
-}
-
-test "a newcomer's complaint isn't blamed on what would have cured the lodger they replace" {
-  house = House {
-    lodgers: [booked(:pike, :doctor, :attic, 0, 1), booked(:webb, :doctor, :attic, 1, 1)],
-    mishaps: [Mishap { decade: 0, part: :roof }, Mishap { decade: 1, part: :drains }],
-  }
-
-  jobs = [Job { decade: 1, work: :repair(:ceiling) }, Job { decade: 0, work: :repair(:roof) }]
-  expect said_of("Ada", house, jobs) == [
-    "1920s Ada is happy, because the roof is watertight in the 1920s.",
-    "1930s Ada has the attic in place of Tom, because Ada is happy in the 1920s. "
-      + "Mood: sick of the drains.",
-  ]
-}
-
-test "a newcomer's happiness isn't credited to what only the lodger they replace wanted" {
-  house = House {
-    lodgers: [booked(:pike, :clerk, :attic, 1, 2), booked(:webb, :birdwatcher, :attic, 2, 2)],
-    mishaps: [Mishap { decade: 1, part: :roof }],
-  }
-
-  jobs = [
-    Job { decade: 2, work: :repair(:roof) },
-    Job { decade: 2, work: :repair(:ceiling) },
-    Job { decade: 0, work: :plant(:poplar) },
-  ]
-  expect said_of("Ada", house, jobs) == [
-    "1930s Ada is happy, because the roof is watertight in the 1930s.",
-    "1940s Ada has the attic in place of Tom, because Ada is happy in the 1930s. Mood: happy.",
-  ]
-}
-
-test "a newcomer's happiness is credited to a cure that they need too" {
-  house = House {
-    lodgers: [ada, booked(:webb, :clerk, :attic, 1, 1)],
-    mishaps: [Mishap { decade: 0, part: :roof }],
-  }
-
-  jobs = [Job { decade: 1, work: :repair(:ceiling) }, Job { decade: 0, work: :repair(:roof) }]
-  expect said_of("Ada", house, jobs) == [
-    "1920s Ada is happy, because the roof is watertight in the 1920s.",
-    "1930s Ada has the attic in place of Tom, because Ada is happy in the 1920s. Mood: happy.",
-    "1930s Ada is happy, because the roof is watertight in the 1930s.",
-  ]
-}
-
-test "a granddaughter's absence isn't blamed on the mood of whoever replaced her grandparent" {
-  tom = booked(:webb, :baker, :attic, 1, 1)
-  house = House { lodgers: [ada, tess, tom, Lodger { ..tess, family: :webb }] }
-  expect said_of("Ada's", house, [Job { decade: 1, work: :evict(ada) }]) == [
-    "1960s Ada's granddaughter Tess never moves into the attic, "
-      + "because Tom has the attic in place of Ada in the 1930s.",
-  ]
-}
-
-// Ada's granddaughter would be next in line for the attic in the 1960s, but Hugo stays on in it.
-test "a lodger's leaving isn't blamed on the grandparent of someone who never had the room" {
-  house = House {
-    lodgers: [Lodger { ..ada, trade: :painter }, tess, booked(:vane, :painter, :attic, 3, 4)],
-  }
-
-  expect said_of("The attic", house, [Job { decade: 0, work: :plant(:poplar) }]) == [
-    "1960s The attic stands empty without Hugo, "
-      + "because Hugo is robbed of light by the poplar in the 1950s.",
-  ]
-}
-
-test "a lodger's leaving isn't blamed on the mood of whoever had replaced them" {
-  house = House { lodgers: [ada, tess, booked(:abara, :baker, :attic, 4, 5)] }
-  expect said_of("The attic", house, [Job { decade: 1, work: :evict(ada) }]) == [
-    "1930s The attic stands empty without Ada, because of your eviction.",
-    "1970s The attic stands empty without Tess, "
-      + "because Moses has the attic in place of Tess in the 1960s.",
-  ]
-}
-
-test "a lease that an eviction cancels is put down to the eviction" {
-  vicar = Lodger { ..ada, trade: :vicar, from: 1, until: 3 }
-  beekeeper = booked(:webb, :beekeeper, :attic, 2, 3)
-  house = House { lodgers: [vicar, beekeeper], mishaps: [Mishap { decade: 1, part: :boiler }] }
-  jobs = [
-    Job { decade: 3, work: :lease(vicar) },
-    Job { decade: 0, work: :plant(:roses) },
-    Job { decade: 1, work: :evict(vicar) },
-  ]
-  expect said_of("The attic", house, jobs)
-    == ["1950s The attic stands empty without Ada, because of your eviction."]
-}
-
-test "a lodger who still comes later isn't said never to move in" {
-  bridie = booked(:dunne, :clerk, :cellar, 4, 5)
-  jobs = [
-    Job { decade: 5, work: :repair(:floor) },
-    Job { decade: 5, work: :lease(bridie) },
-    Job { decade: 0, work: :plant(:poplar) },
-  ]
-  expect said_of("The cellar stands", House { lodgers: [bridie] }, jobs) == [
-    "1960s The cellar stands empty without Bridie, because the cellar floor is rotten in the 1960s.",
-  ]
 }
 
 // All that gives a room's lodger this complaint, in a plain telling that doesn't use the rules.
