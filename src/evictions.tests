@@ -118,6 +118,83 @@ test "undoing an eviction brings back the lodger, the granddaughter and the rent
     """
 }
 
+test "an eviction costs a granddaughter the room that she'd leased, and its undoing restores it" {
+  typed = [
+    "repair drains 1930", "lease clare 1960", "lease hugo 1930", "evict hugo 1930", "look 1960",
+    "jobs", "undo",
+  ]
+  expect transcript(1, typed) == """
+    You repair the drains in the 1930s, for £4.
+      1930s-60s  The drains run clear, because of your repair.
+      1940s-70s  The cellar floor is solid, because the drains run clear in the
+                 1930s-60s.
+
+    Turn 1 of 7 | 2 jobs left | £6, and £6 due | 3 of 18 happy
+
+    You lease the cellar to Clare in the 1960s, for £2.
+      1960s      Hugo's granddaughter Clare moves into the cellar, because of your
+                 lease. Mood: pining for roses.
+
+    Turn 1 of 7 | 1 job left | £4, and £6 due | 3 of 18 happy
+
+    You lease the cellar to Hugo in the 1930s, for £1.
+      1930s      Hugo moves into the cellar, because of your lease. Mood: happy.
+      Rent book  Now due: 1930s cellar £2.
+
+    Turn 1 is over. You go round the decades, and collect £8.
+
+           Attic      Parlour  Cellar    Broken              Garden
+    1920s  :) Walter  :) Vera  :) Saul
+    1930s  :( Walter  :( Vera  :) Hugo   roof boiler
+    1940s  ruined     ruined   empty     roof boiler
+    1950s  ruined     ruined   empty     roof boiler
+    1960s  ruined     ruined   :( Clare  roof boiler
+    1970s  ruined     ruined   empty     roof boiler drains
+
+    Turn 2 of 7 | 3 jobs left | £11, and £0 due | 4 of 18 happy
+
+    You evict Hugo in the 1930s, for £4.
+      1930s      The cellar stands empty without Hugo, because of your eviction.
+      1960s      Hugo's granddaughter Clare never moves into the cellar, because of
+                 your eviction.
+
+    Turn 2 of 7 | 2 jobs left | £7, and £0 due | 3 of 18 happy
+
+    THE 1960s
+    Attic    The attic stands empty. The roof leaks. The attic ceiling is down.
+      asking Percy Kemp, birdwatcher, 1950s-60s: wants a poplar
+      asking Dawn Marsh, retired vicar, 1960s-70s: wants warmth, gardening,
+             Walter's heir
+      asking Poppy Bell, pie maker, 1960s-70s: wants apples, Cecil's heir
+      asking Moses Abara, pie maker, 1960s-70s: wants apples, booked
+    Parlour  The parlour stands empty. The boiler is dead. The parlour walls are
+             mouldy.
+      asking Ravi Iyer, beekeeper, 1950s-60s: wants roses
+      asking Penny Usher, birdwatcher, 1960s-70s: wants a poplar, Vera's heir
+      asking Anna Webb, birdwatcher, 1960s-70s: wants a poplar, Tom's heir
+      asking Una Young, old sailor, 1960s-70s: wants warmth
+    Cellar   The cellar stands empty.
+      asking Bridie Dunne, pie maker, 1950s-60s: wants apples
+      asking Edith Hart, pie maker, 1960s-70s: wants apples
+    Garden   Nothing but grass.
+    Prices   Repair roof £7, repair boiler £7, repair ceiling £11, repair walls
+             £11, plant £4, lease £2, evict £7.
+
+    Repair the drains in the 1930s, £4.
+    Lease the cellar to Clare in the 1960s, £2. It makes no difference now.
+    Lease the cellar to Hugo in the 1930s, £1. It makes no difference now.
+    Evict Hugo in the 1930s, £4.
+
+    You go back and don't evict Hugo in the 1930s, for £4.
+      1930s      Hugo moves into the cellar, because of your undoing. Mood: happy.
+      1960s      Hugo's granddaughter Clare moves into the cellar, because of your
+                 undoing. Mood: pining for roses.
+      Rent book  Collected before, so not due again: 1930s cellar £2.
+
+    Turn 2 of 7 | 1 job left | £3, and £0 due | 4 of 18 happy
+    """
+}
+
 test "an undone eviction lets the first of two leases have the room" {
   typed = [
     "lease oskar 1930",
