@@ -1,11 +1,9 @@
 // Turns, money, and which jobs the player may do or undo.
 import ./facts { Topic }
-import ./history {
-  History, Rewrite, evictions_stick, granddaughters_follow, lists_every_change, lodgers_belong,
-  standing_after,
-}
+import ./history { History, Rewrite, lists_every_change, standing_after }
 import ./house { Decade, House, Lodger, Part, Plant, Room, generation, has_simple_families }
 import ./jobs { Action, Job }
+import ./lodger_proofs { evictions_stick, granddaughters_follow, lodgers_belong }
 import ./rent { Letting, RentBook, is_listed, lettings }
 
 pub const jobs_per_turn = 3

@@ -4,9 +4,10 @@
 // It never gives a granddaughter a lease. Hints mustn't suggest one, and since a house is dealt by
 // planning it, that would also change which house a number gives.
 import ./game { Game, happy_count, obstacle }
-import ./history { History, lodgers_belong, standing_after, undone_jobs_leave_no_trace }
+import ./history { History, standing_after, undone_jobs_leave_no_trace }
 import ./house { Decade, House, Part, Plant, decade_count }
 import ./jobs { Action, Job, Work }
+import ./lodger_proofs { lodgers_belong }
 import ./people { Want }
 import ./rent { Letting, is_listed, lettings }
 
