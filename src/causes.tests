@@ -1,9 +1,8 @@
-// Examples of the cause that's given for a mood, and then for a lodger's coming or going. Causes in
+// Examples of the cause that's given for a part, a mood, and a lodger's coming or going. Causes in
 // random games are checked in report.tests and audit.tests.
-import ./fixtures { ada, booked, entries, tess }
+import ./fixtures { ada, because, booked, cause_of, entries, tess }
 import ./history { History }
-import ./house { House, Lodger, Mishap }
-import ./jobs { Job }
+import ./house { Lodger, Mishap }
 import ./player { transcript }
 import ./report { changes }
 
@@ -16,6 +15,27 @@ fn said_of(name: Str, take house: House, jobs: [Job]) -> List<Text> {
   }
 
   entries(lines).filter(entry => entry.contains("s {name} "))
+}
+
+test "a saved ceiling names the roof, which names the job" {
+  var history = History(House { mishaps: [Mishap { decade: 3, part: :roof }] })
+  changes = history.apply(:do(Job { decade: 3, work: :repair(:roof) }))
+  expect changes.size == 5
+  expect cause_of(changes, 3, :part(:roof)) == :job
+  expect cause_of(changes, 4, :part(:roof)) == because(3, :part(:roof))
+  expect cause_of(changes, 4, :part(:ceiling)) == because(3, :part(:roof))
+}
+
+test "the cause is the change that tipped the balance" {
+  var history = History(House { mishaps: [Mishap { decade: 0, part: :roof }] })
+  _ = history.apply(:do(Job { decade: 2, work: :repair(:roof) }))
+  changes = history.apply(:do(Job { decade: 0, work: :repair(:roof) }))
+
+  // In the 1950s the ceiling only needed the 1940s' to hold, as the roof was sound by then.
+  expect cause_of(changes, 3, :part(:ceiling)) == because(2, :part(:ceiling))
+
+  // In the 1940s the earlier ceiling wasn't enough, until the roof above it was sound too.
+  expect cause_of(changes, 2, :part(:ceiling)) == because(1, :part(:roof))
 }
 
 test "a repair that uncovers a complaint is reported as a cure" {

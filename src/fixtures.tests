@@ -1,8 +1,9 @@
 // Small houses and shorthands for the other tests.
 import random
+import ./causes { Cause, Rewrite }
 import ./facts { Fact, Subject, Topic }
 import ./game { Game, obstacle }
-import ./history { Cause, History, Rewrite }
+import ./history { History }
 import ./house { Decade, House, Lodger, Mishap, Part, Plant, Room, decade_count }
 import ./jobs { Action, Job, Work }
 import ./people { Family, Trade }

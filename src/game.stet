@@ -1,6 +1,7 @@
 // Turns, money, and which jobs the player may do or undo.
+import ./causes { Rewrite, lists_every_change }
 import ./facts { Topic }
-import ./history { History, Rewrite, lists_every_change, standing_after }
+import ./history { History, standing_after }
 import ./house { Decade, House, Lodger, Part, Plant, Room, generation, has_simple_families }
 import ./jobs { Action, Job }
 import ./lodger_proofs { evictions_stick, granddaughters_follow, lodgers_belong }

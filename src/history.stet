@@ -1,9 +1,10 @@
-// The six decades as they now stand, and what doing or undoing a job rewrites in them.
+// The six decades as they now stand, and how they're replayed after a job or an undo.
+import ./causes { Rewrite, has_true_mood_cause, is_changed_source, lists_every_change, rewrites }
 import ./facts { Fact, Place, Subject, Topic, first_place, topic_at, topic_count }
-import ./house { Decade, House, Lodger, Room, generation }
+import ./house { Decade, House, Lodger, Room }
 import ./jobs { Action, Job }
-import ./people { Want }
-import ./rules { Evidence, decide, sources }
+import ./outcomes { moods_follow_wants, outcome }
+import ./rules { sources }
 
 pub type History {
   pub readonly house: House,
@@ -13,25 +14,6 @@ pub type History {
   // No fact is stale: each is what its rule gives for the facts that it depends on.
   claim every place in 0..topic_count { @facts[place] == outcome(@house, @jobs, @facts, place) }
   claim moods_follow_wants(@facts, topic_count)
-
-fn jobs_on(jobs: [Job], topic: Topic) -> List<Job> { jobs.filter(job => job.touches(topic)) }
-
-fn evidence_for(facts: [Fact], topic: Topic) -> List<Evidence> {
-  proved require facts.size == topic_count
-  claim never panics
-
-  sources(topic).map(place => Evidence { place, fact: facts[place] })
-}
-
-fn outcome(house: House, jobs: [Job], facts: [Fact], place: Place) -> Fact {
-  proved require facts.size == topic_count
-  claim if topic_at(place) is Topic { decade, subject: :mood(room) } {
-    follows_wants(result, facts, decade, room)
-  }
-
-  topic = topic_at(place)
-  decide(house, topic, jobs_on(jobs, topic), evidence_for(facts, topic))
-}
 
 // Works out the facts again from a place on, and leaves the earlier ones alone.
 fn replay(house: House, jobs: [Job], edit facts: List<Fact>, from: Place) {
@@ -72,11 +54,6 @@ pub fn History.is_evicted(self, lodger: Lodger, decade: Decade) -> Bool {
 pub fn History.is_grandparent_evicted(self, lodger: Lodger, decade: Decade) -> Bool {
   @jobs.any(job => job.evicts_grandparent_of(lodger) and job.decade <= decade)
 }
-
-// The doing or undoing of the job itself, or another fact that it rewrote.
-pub type Cause = job | rewrite(Place)
-
-pub data Rewrite { place: Place, before: Fact, after: Fact, cause: Cause }
 
 // The jobs that stand after an action.
 pub spec fn standing_after(jobs: [Job], action: Action) -> [Job] {
@@ -137,272 +114,6 @@ pub fn History.apply(edit self, action: Action) -> List<Rewrite> {
   replay(@house, @jobs, edit @facts, first_place(job.decade))
 
   rewrites(@house, @jobs, job, facts_before, @facts)
-}
-
-pub spec fn lists_every_change(rewrites: [Rewrite], before: [Fact], after: [Fact]) -> Bool {
-  before.size == topic_count
-    and after.size == topic_count
-    and (every rewrite in rewrites {
-      rewrite.before == before[rewrite.place]
-        and rewrite.after == after[rewrite.place]
-        and rewrite.before != rewrite.after
-    })
-    and every place in 0..topic_count {
-      before[place] == after[place] or any rewrite in rewrites { rewrite.place == place }
-    }
-}
-
-spec fn is_changed_source(source: Place, place: Place, before: [Fact], after: [Fact]) -> Bool {
-  sources(topic_at(place)).has(source) and before.get(source) != after.get(source)
-}
-
-// True of any rewrite that isn't about a mood.
-spec fn has_true_mood_cause(rewrite: Rewrite, before: [Fact], after: [Fact]) -> Bool {
-  Topic { decade, subject: :mood(room) } = topic_at(rewrite.place) else return true
-  is_true_mood_cause(rewrite.cause, before, after, decade, room)
-}
-
-// The cause is a change of lodger, or denies a want that used to be met, or used to deny one that's
-// now met. A lodger who's still unhappy is only said to be cured if the new complaint had its
-// reason already.
-spec fn is_true_mood_cause(
-  cause: Cause,
-  before: [Fact],
-  after: [Fact],
-  decade: Decade,
-  room: Room,
-) -> Bool {
-  if before.size != topic_count or after.size != topic_count { return false }
-  :rewrite(source) = cause else return false
-  tenancy = Topic { decade, subject: :lodger(room) }.place()
-  if source == tenancy { return before[tenancy] != after[tenancy] }
-
-  mood = Topic { decade, subject: :mood(room) }
-  was = Evidence { place: source, fact: before[source] }
-  now = Evidence { place: source, fact: after[source] }
-  match after[mood.place()] {
-    :happy => after[tenancy] is :home_of(lodger)
-      and ((was.denies(room.need, room) and is_met(after, decade, room, room.need))
-        or (was.denies(lodger.trade.want, room) and is_met(after, decade, room, lodger.trade.want)))
-    :unhappy(want) => if now.denies(want, room) {
-      is_met(before, decade, room, want)
-    } else {
-      before[tenancy] == after[tenancy]
-        and not is_met(before, decade, room, want)
-        and before[mood.place()] is :unhappy(cured)
-        and was.denies(cured, room)
-        and is_met(after, decade, room, cured)
-    }
-    else => false
-  }
-}
-
-spec fn is_met(facts: [Fact], decade: Decade, room: Room, want: Want) -> Bool {
-  facts.size == topic_count and every place in sources(Topic { decade, subject: :mood(room) }) {
-    not Evidence { place, fact: facts[place] }.denies(want, room)
-  }
-}
-
-spec fn moods_follow_wants(facts: [Fact], until: Int) -> Bool {
-  facts.size == topic_count and until <= topic_count and every place in 0..until {
-    if topic_at(place) is Topic { decade, subject: :mood(room) } {
-      follows_wants(facts[place], facts, decade, room)
-    }
-  }
-}
-
-// Whether this is the mood that the wants of the room's lodger call for.
-spec fn follows_wants(mood: Fact, facts: [Fact], decade: Decade, room: Room) -> Bool {
-  if facts.size != topic_count { return false }
-  :home_of(lodger) =
-    facts[Topic { decade, subject: :lodger(room) }.place()] else return mood is :nothing
-  if not is_met(facts, decade, room, room.need) { return mood == :unhappy(room.need) }
-  if not is_met(facts, decade, room, lodger.trade.want) {
-    return mood == :unhappy(lodger.trade.want)
-  }
-
-  mood is :happy
-}
-
-spec fn is_cause(
-  cause: Cause,
-  house: House,
-  jobs: [Job],
-  before: [Fact],
-  after: [Fact],
-  place: Place,
-) -> Bool {
-  before.size == topic_count and after.size == topic_count and match cause {
-    :job => outcome(house, jobs, before, place) == after[place]
-      or every source in sources(topic_at(place)) { before[source] == after[source] }
-    :rewrite(source) => is_changed_source(source, place, before, after)
-  }
-}
-
-// Doing or undoing `job` has turned `before` into `after`, and left `jobs` standing.
-fn rewrites(house: House, jobs: [Job], job: Job, before: [Fact], after: [Fact]) -> List<Rewrite> {
-  proved require before.size == topic_count and after.size == topic_count
-  proved require moods_follow_wants(before, topic_count) and moods_follow_wants(after, topic_count)
-  claim every rewrite in result { has_true_mood_cause(rewrite, before, after) }
-  claim lists_every_change(result, before, after)
-  claim every rewrite in result {
-    is_cause(rewrite.cause, house, jobs, before, after, rewrite.place)
-      or (rewrite.cause is :job and job.touches(topic_at(rewrite.place)))
-  }
-
-  var found = List<Rewrite>()
-  for place in 0..topic_count {
-    if before[place] == after[place] { continue }
-    tipped = find_cause(house, jobs, before, after, place)
-    cause = match topic_at(place) {
-      Topic { decade, subject: :mood(room) } => mood_cause(tipped, before, after, decade, room)
-      Topic { decade, subject: :lodger(room) } =>
-        lodger_cause(jobs, job, tipped, before, after, decade, room)
-      else => tipped
-    }
-
-    found.push(Rewrite { place, before: before[place], after: after[place], cause })
-  }
-
-  found
-}
-
-// Several sources may have changed, and not all of them matter. So this brings them up to date one
-// at a time, and blames the one that tips the rule over to its new answer.
-fn find_cause(house: House, jobs: [Job], before: [Fact], after: [Fact], place: Place) -> Cause {
-  proved require before.size == topic_count and after.size == topic_count
-  claim is_cause(result, house, jobs, before, after, place)
-
-  var facts = copy before, cause = Cause.job
-  places = sources(topic_at(place))
-  for index, source in places {
-    invariant match cause {
-      :job => facts == before and every done in places[..index] { before[done] == after[done] }
-      :rewrite(latest) => is_changed_source(latest, place, before, after)
-    }
-
-    if before[source] == after[source] { continue }
-    if outcome(house, jobs, facts, place) == after[place] { break }
-    facts[source] = after[source]
-    cause = :rewrite(source)
-  }
-
-  cause
-}
-
-// What tips a room over may only concern a third person, who'd have been next in line for it. That
-// isn't why one lodger has gone, or why another has come.
-fn lodger_cause(
-  jobs: [Job],
-  job: Job,
-  tipped: Cause,
-  before: [Fact],
-  after: [Fact],
-  decade: Decade,
-  room: Room,
-) -> Cause {
-  proved require before.size == topic_count and after.size == topic_count
-  claim result == tipped or match result {
-    :job => job.touches(Topic { decade, subject: :lodger(room) })
-    :rewrite(source) =>
-      is_changed_source(source, Topic { decade, subject: :lodger(room) }.place(), before, after)
-  }
-
-  :rewrite(tipper) = tipped else return tipped
-  topic = Topic { decade, subject: :lodger(room) }
-
-  // A granddaughter with a lease needed nobody's earlier stay, so losing one isn't why she's gone.
-  if before[topic.place()] is :home_of(heir)
-      and job.evicts_grandparent_of(heir)
-      and job.touches(topic)
-      and jobs.has(Job { decade, work: :lease(heir) }) {
-    return :job
-  }
-
-  grounds = lodger_grounds(before, after, decade, room)
-  if grounds.has(tipper) { return tipped }
-  if before[topic.place()] is :home_of(gone) and job.work == :evict(gone) and job.touches(topic) {
-    return :job
-  }
-
-  reason = sources(topic).first_where(place => grounds.has(place) and before[place] != after[place])
-  :rewrite(reason else panic("a lodger only comes or goes if the room or their own claim changes"))
-}
-
-// The facts whose change would account for a change of lodger: the state of the room, the claim of
-// whoever has gone, and the claim of whoever has come.
-fn lodger_grounds(before: [Fact], after: [Fact], decade: Decade, room: Room) -> List<Place> {
-  proved require before.size == topic_count and after.size == topic_count
-
-  var grounds: List<Place> = [Topic { decade, subject: :part(room.fabric) }.place()]
-  if happy_stay_behind(before, decade, room) is some((tenancy, mood)) {
-    // If that stay has been written out, the mood is now somebody else's.
-    grounds.push(if before[tenancy] == after[tenancy] { mood } else { tenancy })
-  }
-
-  if happy_stay_behind(after, decade, room) is some((tenancy, mood)) {
-    grounds.extend([tenancy, mood])
-  }
-
-  grounds
-}
-
-// The earlier tenancy and mood that give a room's lodger a claim to it: their own, if they're
-// staying on, or else their grandparent's.
-fn happy_stay_behind(facts: [Fact], decade: Decade, room: Room) -> (Place, Place)? {
-  proved require facts.size == topic_count
-
-  :home_of(lodger) = facts[Topic { decade, subject: :lodger(room) }.place()] else return none
-  then = try Decade.of(decade - if lodger.from < decade { 1 } else { generation })
-  tenancy = Topic { decade: then, subject: :lodger(room) }.place()
-  mood = Topic { decade: then, subject: :mood(room) }.place()
-  (:home_of(earlier), :happy) = (facts[tenancy], facts[mood]) else return none
-  if earlier == lodger or lodger.is_granddaughter_of(earlier) { (tenancy, mood) } else { none }
-}
-
-// What tips a mood over may not be the reason for it. It may only have uncovered a complaint that
-// another change brought about, or have mattered to the lodger who used to have the room.
-fn mood_cause(tipped: Cause, before: [Fact], after: [Fact], decade: Decade, room: Room) -> Cause {
-  proved require before.size == topic_count and after.size == topic_count
-  spec mood = Topic { decade, subject: :mood(room) }.place()
-  proved require before[mood] != after[mood]
-  proved require follows_wants(before[mood], before, decade, room)
-  proved require follows_wants(after[mood], after, decade, room)
-  claim never panics
-  claim is_true_mood_cause(result, before, after, decade, room)
-  claim result is :rewrite(source) and is_changed_source(source, mood, before, after)
-
-  reasons = mood_reasons(before, after, decade, room)
-  if tipped is :rewrite(source) and reasons.has(source) { return tipped }
-  tenancy = Topic { decade, subject: :lodger(room) }.place()
-  if before[tenancy] != after[tenancy] { return :rewrite(tenancy) }
-  :rewrite(reasons.first() else panic("a lodger's mood only changes if a want is met or denied"))
-}
-
-// The changes that bring about the complaint of a room's lodger, or if there are none, cure one.
-fn mood_reasons(before: [Fact], after: [Fact], decade: Decade, room: Room) -> List<Place> {
-  proved require before.size == topic_count and after.size == topic_count
-
-  tenancy = Topic { decade, subject: :lodger(room) }.place()
-  mood = Topic { decade, subject: :mood(room) }.place()
-  :home_of(lodger) = after[tenancy] else return []
-  match (before[mood], after[mood]) {
-    (_, :happy) =>
-      denials(before, decade, room, room.need) + denials(before, decade, room, lodger.trade.want)
-    (_, :unhappy(want)) if denials(before, decade, room, want).is_empty() =>
-      denials(after, decade, room, want)
-    (:unhappy(cured), _) if before[tenancy] == after[tenancy] =>
-      denials(before, decade, room, cured)
-    else => []
-  }
-}
-
-// The facts that keep a room's lodger from what they want.
-fn denials(facts: [Fact], decade: Decade, room: Room, want: Want) -> List<Place> {
-  proved require facts.size == topic_count
-
-  sources(Topic { decade, subject: :mood(room) })
-    .filter(place => Evidence { place, fact: facts[place] }.denies(want, room))
 }
 
 // The facts depend on nothing but the house and the jobs that stand. So after any undo, they're

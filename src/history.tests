@@ -30,27 +30,6 @@ test "a later gale still comes, and a ceiling that's mended under a leak falls a
   expect broken_decades(history, :ceiling) == [4, 5]
 }
 
-test "a saved ceiling names the roof, which names the job" {
-  var history = History(House { mishaps: [Mishap { decade: 3, part: :roof }] })
-  changes = history.apply(:do(Job { decade: 3, work: :repair(:roof) }))
-  expect changes.size == 5
-  expect cause_of(changes, 3, :part(:roof)) == :job
-  expect cause_of(changes, 4, :part(:roof)) == because(3, :part(:roof))
-  expect cause_of(changes, 4, :part(:ceiling)) == because(3, :part(:roof))
-}
-
-test "the cause is the change that tipped the balance" {
-  var history = History(House { mishaps: [Mishap { decade: 0, part: :roof }] })
-  _ = history.apply(:do(Job { decade: 2, work: :repair(:roof) }))
-  changes = history.apply(:do(Job { decade: 0, work: :repair(:roof) }))
-
-  // In the 1950s the ceiling only needed the 1940s' to hold, as the roof was sound by then.
-  expect cause_of(changes, 3, :part(:ceiling)) == because(2, :part(:ceiling))
-
-  // In the 1940s the earlier ceiling wasn't enough, until the roof above it was sound too.
-  expect cause_of(changes, 2, :part(:ceiling)) == because(1, :part(:roof))
-}
-
 test "roses bloom at once, and trees take a decade" {
   var history = History(House {})
   for plant in Plant.all {

@@ -1,6 +1,7 @@
 // The receipts for rent. They're kept outside history, so no rewrite can unpay one.
+import ./causes { Rewrite, lists_every_change }
 import ./facts { Topic, topic_at }
-import ./history { History, Rewrite, lists_every_change }
+import ./history { History }
 import ./house { Decade, Room, decade_count }
 
 // One room for one decade.

@@ -1,6 +1,7 @@
 // Tells the player what a job has rewritten, and why.
+import ./causes { Rewrite }
 import ./facts { Fact, Topic, topic_at }
-import ./history { History, Rewrite }
+import ./history { History }
 import ./house { Decade, Lodger, Part, Plant, Room }
 import ./jobs { Action, Job }
 import ./people { Want }
