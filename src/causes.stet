@@ -1,6 +1,6 @@
 // Lists the facts that a job or an undo has rewritten, and picks the cause of each. The spec
 // functions at the end say what's claimed of those, and are kept apart from the code on purpose.
-import ./facts { Fact, Place, Topic, topic_at, topic_count }
+import ./facts { Fact, Place, Topic, lodger_place, mood_place, topic_at, topic_count }
 import ./house { Decade, House, Room, generation }
 import ./jobs { Job }
 import ./outcomes { follows_wants, is_met, moods_follow_wants, outcome }
@@ -83,8 +83,7 @@ fn lodger_cause(
   proved require before.size == topic_count and after.size == topic_count
   claim result == tipped or match result {
     :job => job.touches(Topic { decade, subject: :lodger(room) })
-    :rewrite(source) =>
-      is_changed_source(source, Topic { decade, subject: :lodger(room) }.place(), before, after)
+    :rewrite(source) => is_changed_source(source, lodger_place(decade, room), before, after)
   }
 
   :rewrite(tipper) = tipped else return tipped
@@ -131,10 +130,10 @@ fn lodger_grounds(before: [Fact], after: [Fact], decade: Decade, room: Room) -> 
 fn happy_stay_behind(facts: [Fact], decade: Decade, room: Room) -> (Place, Place)? {
   proved require facts.size == topic_count
 
-  :home_of(lodger) = facts[Topic { decade, subject: :lodger(room) }.place()] else return none
+  :home_of(lodger) = facts[lodger_place(decade, room)] else return none
   then = try Decade.of(decade - if lodger.from < decade { 1 } else { generation })
-  tenancy = Topic { decade: then, subject: :lodger(room) }.place()
-  mood = Topic { decade: then, subject: :mood(room) }.place()
+  tenancy = lodger_place(then, room)
+  mood = mood_place(then, room)
   (:home_of(earlier), :happy) = (facts[tenancy], facts[mood]) else return none
   if earlier == lodger or lodger.is_granddaughter_of(earlier) { (tenancy, mood) } else { none }
 }
@@ -143,7 +142,7 @@ fn happy_stay_behind(facts: [Fact], decade: Decade, room: Room) -> (Place, Place
 // another change brought about, or have mattered to the lodger who used to have the room.
 fn mood_cause(tipped: Cause, before: [Fact], after: [Fact], decade: Decade, room: Room) -> Cause {
   proved require before.size == topic_count and after.size == topic_count
-  spec mood = Topic { decade, subject: :mood(room) }.place()
+  spec mood = mood_place(decade, room)
   proved require before[mood] != after[mood]
   proved require follows_wants(before[mood], before, decade, room)
   proved require follows_wants(after[mood], after, decade, room)
@@ -153,7 +152,7 @@ fn mood_cause(tipped: Cause, before: [Fact], after: [Fact], decade: Decade, room
 
   reasons = mood_reasons(before, after, decade, room)
   if tipped is :rewrite(source) and reasons.has(source) { return tipped }
-  tenancy = Topic { decade, subject: :lodger(room) }.place()
+  tenancy = lodger_place(decade, room)
   if before[tenancy] != after[tenancy] { return :rewrite(tenancy) }
   :rewrite(reasons.first() else panic("a lodger's mood only changes if a want is met or denied"))
 }
@@ -162,8 +161,8 @@ fn mood_cause(tipped: Cause, before: [Fact], after: [Fact], decade: Decade, room
 fn mood_reasons(before: [Fact], after: [Fact], decade: Decade, room: Room) -> List<Place> {
   proved require before.size == topic_count and after.size == topic_count
 
-  tenancy = Topic { decade, subject: :lodger(room) }.place()
-  mood = Topic { decade, subject: :mood(room) }.place()
+  tenancy = lodger_place(decade, room)
+  mood = mood_place(decade, room)
   :home_of(lodger) = after[tenancy] else return []
   match (before[mood], after[mood]) {
     (_, :happy) =>
@@ -234,13 +233,13 @@ spec fn is_true_mood_cause(
 ) -> Bool {
   if before.size != topic_count or after.size != topic_count { return false }
   :rewrite(source) = cause else return false
-  tenancy = Topic { decade, subject: :lodger(room) }.place()
+  tenancy = lodger_place(decade, room)
   if source == tenancy { return before[tenancy] != after[tenancy] }
 
-  mood = Topic { decade, subject: :mood(room) }
+  mood = mood_place(decade, room)
   was = Evidence { place: source, fact: before[source] }
   now = Evidence { place: source, fact: after[source] }
-  match after[mood.place()] {
+  match after[mood] {
     :happy => after[tenancy] is :home_of(lodger)
       and ((was.denies(room.need, room) and is_met(after, decade, room, room.need))
         or (was.denies(lodger.trade.want, room) and is_met(after, decade, room, lodger.trade.want)))
@@ -249,7 +248,7 @@ spec fn is_true_mood_cause(
     } else {
       before[tenancy] == after[tenancy]
         and not is_met(before, decade, room, want)
-        and before[mood.place()] is :unhappy(cured)
+        and before[mood] is :unhappy(cured)
         and was.denies(cured, room)
         and is_met(after, decade, room, cured)
     }

@@ -51,6 +51,14 @@ fn subject_at(position: Int) -> Subject {
 
 pub fn Topic.place(self) -> Place { @decade * subject_count + @subject.position() }
 
+pub fn lodger_place(decade: Decade, room: Room) -> Place {
+  Topic { decade, subject: :lodger(room) }.place()
+}
+
+pub fn mood_place(decade: Decade, room: Room) -> Place {
+  Topic { decade, subject: :mood(room) }.place()
+}
+
 pub fn first_place(decade: Decade) -> Place { decade * subject_count }
 
 pub fn topic_at(place: Place) -> Topic {

@@ -1,6 +1,6 @@
 // What a topic's rule gives for a whole list of facts. Replaying history asks that, and so does the
 // search for a cause.
-import ./facts { Fact, Place, Topic, topic_at, topic_count }
+import ./facts { Fact, Place, Topic, lodger_place, topic_at, topic_count }
 import ./house { Decade, House, Room }
 import ./jobs { Job }
 import ./people { Want }
@@ -36,8 +36,7 @@ pub spec fn moods_follow_wants(facts: [Fact], until: Int) -> Bool {
 // Whether this is the mood that the wants of the room's lodger call for.
 pub spec fn follows_wants(mood: Fact, facts: [Fact], decade: Decade, room: Room) -> Bool {
   if facts.size != topic_count { return false }
-  :home_of(lodger) =
-    facts[Topic { decade, subject: :lodger(room) }.place()] else return mood is :nothing
+  :home_of(lodger) = facts[lodger_place(decade, room)] else return mood is :nothing
   if not is_met(facts, decade, room, room.need) { return mood == :unhappy(room.need) }
   if not is_met(facts, decade, room, lodger.trade.want) {
     return mood == :unhappy(lodger.trade.want)

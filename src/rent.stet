@@ -1,6 +1,6 @@
 // The receipts for rent. They're kept outside history, so no rewrite can unpay one.
 import ./causes { Rewrite, lists_every_change }
-import ./facts { Topic, topic_at }
+import ./facts { Topic, mood_place, topic_at }
 import ./history { History }
 import ./house { Decade, Room, decade_count }
 
@@ -90,7 +90,7 @@ pub fn RentBook.shift(self, rewrites: [Rewrite]) -> Shift {
 
 spec fn is_shift(shift: Shift, book: RentBook, rewrites: [Rewrite]) -> Bool {
   every letting: Letting {
-    place = Topic { decade: letting.decade, subject: :mood(letting.room) }.place()
+    place = mood_place(letting.decade, letting.room)
     is_paid = book.receipts.has(letting)
     is_cheered = any each in rewrites { each.place == place and each.after is :happy }
     is_upset = any each in rewrites {

@@ -1,6 +1,6 @@
 // Tells the player what a job has rewritten, and why.
 import ./causes { Rewrite }
-import ./facts { Fact, Topic, topic_at }
+import ./facts { Fact, Topic, lodger_place, topic_at }
 import ./history { History }
 import ./house { Decade, Lodger, Part, Plant, Room }
 import ./jobs { Action, Job }
@@ -181,7 +181,7 @@ fn items(history: History, rewrites: [Rewrite]) -> List<Item> {
       :lodger(room) => item.sequel = mood_sequel(history, decade, room)
       :mood(room) => {
         // This one is the sequel to the news of its lodger.
-        if rewrite.cause == :rewrite(Topic { decade, subject: :lodger(room) }.place()) { continue }
+        if rewrite.cause == :rewrite(lodger_place(decade, room)) { continue }
         if cured_complaint(history, rewrite, room) is some(cured) {
           lodger = history.lodger(decade, room) else panic("a complaint is a lodger's")
           item.news = "{first_name(lodger)} is no longer {cured.complaint}"
