@@ -70,7 +70,8 @@ fn find_cause(house: House, jobs: [Job], before: [Fact], after: [Fact], place: P
 }
 
 // What tips a room over may only concern a third person, who'd have been next in line for it. That
-// isn't why one lodger has gone, or why another has come.
+// isn't why one lodger has gone, or why another has come. So the cause is what tipped it if that's
+// one of the reasons, or else an eviction that put the lodger out, or else the first reason.
 fn lodger_cause(
   jobs: [Job],
   job: Job,
@@ -86,43 +87,57 @@ fn lodger_cause(
     :rewrite(source) => is_changed_source(source, lodger_place(decade, room), before, after)
   }
 
-  :rewrite(tipper) = tipped else return tipped
-  topic = Topic { decade, subject: :lodger(room) }
+  :rewrite(source) = tipped else return tipped
+  removal = removal_by(job, jobs, before, decade, room)
 
   // A granddaughter with a lease needed nobody's earlier stay, so losing one isn't why she's gone.
-  if before[topic.place()] is :home_of(heir)
-      and job.evicts_grandparent_of(heir)
-      and job.touches(topic)
-      and jobs.has(Job { decade, work: :lease(heir) }) {
-    return :job
+  reasons = if removal == :lease_cancelled {
+    []
+  } else {
+    lodger_reasons(before, after, decade, room)
   }
 
-  grounds = lodger_grounds(before, after, decade, room)
-  if grounds.has(tipper) { return tipped }
-  if before[topic.place()] is :home_of(gone) and job.work == :evict(gone) and job.touches(topic) {
-    return :job
-  }
+  if reasons.has(source) { return tipped }
+  if removal is not none { return :job }
+  changed = sources(Topic { decade, subject: :lodger(room) })
+    .first_where(place => reasons.has(place) and before[place] != after[place])
+  :rewrite(changed else panic("a lodger only comes or goes if the room or their own claim changes"))
+}
 
-  reason = sources(topic).first_where(place => grounds.has(place) and before[place] != after[place])
-  :rewrite(reason else panic("a lodger only comes or goes if the room or their own claim changes"))
+type Removal =
+  | evicted
+  | lease_cancelled  // She's the granddaughter of whoever was evicted, and had a lease.
+
+// How the job has put out whoever had the room before it, if it's an eviction that has.
+fn removal_by(job: Job, jobs: [Job], before: [Fact], decade: Decade, room: Room) -> Removal? {
+  proved require before.size == topic_count
+
+  :home_of(gone) = before[lodger_place(decade, room)] else return none
+  if not job.touches(Topic { decade, subject: :lodger(room) }) { return none }
+  if job.work == :evict(gone) { return :evicted }
+  if job.evicts_grandparent_of(gone) and jobs.has(Job { decade, work: :lease(gone) }) {
+    :lease_cancelled
+  } else {
+    none
+  }
 }
 
 // The facts whose change would account for a change of lodger: the state of the room, the claim of
 // whoever has gone, and the claim of whoever has come.
-fn lodger_grounds(before: [Fact], after: [Fact], decade: Decade, room: Room) -> List<Place> {
+fn lodger_reasons(before: [Fact], after: [Fact], decade: Decade, room: Room) -> List<Place> {
   proved require before.size == topic_count and after.size == topic_count
 
-  var grounds: List<Place> = [Topic { decade, subject: :part(room.fabric) }.place()]
+  var reasons: List<Place> = [Topic { decade, subject: :part(room.fabric) }.place()]
   if happy_stay_behind(before, decade, room) is some((tenancy, mood)) {
     // If that stay has been written out, the mood is now somebody else's.
-    grounds.push(if before[tenancy] == after[tenancy] { mood } else { tenancy })
+    reasons.push(if before[tenancy] == after[tenancy] { mood } else { tenancy })
   }
 
   if happy_stay_behind(after, decade, room) is some((tenancy, mood)) {
-    grounds.extend([tenancy, mood])
+    reasons.extend([tenancy, mood])
   }
 
-  grounds
+  reasons
 }
 
 // The earlier tenancy and mood that give a room's lodger a claim to it: their own, if they're
