@@ -38,6 +38,12 @@ pub const edith = Lodger {
   arrival: :applicant,
 }
 
+// A noisy lodger in the parlour and a quiet one in the cellar, who both stay throughout.
+pub const downstairs: List<Lodger> = [
+  Lodger { ..cecil, until: 5, arrival: :booked },
+  Lodger { ..cecil, family: :webb, trade: :clerk, room: :cellar, until: 5, arrival: :booked },
+]
+
 pub fn booked(family: Family, trade: Trade, room: Room, from: Decade, until: Decade) -> Lodger {
   Lodger { family, trade, room, from, until, arrival: :booked }
 }

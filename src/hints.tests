@@ -1,10 +1,8 @@
 import random
 import ./deal
-import ./fixtures { ada, lifelong_lodgers, nearly_won, random_job, tess }
-import ./game { Game }
-import ./house { House, Lodger, Part, Plant }
+import ./fixtures { ada, downstairs, edith, lifelong_lodgers, nearly_won, random_job, tess }
+import ./house { Lodger, Mishap }
 import ./people { Family }
-import ./planner { find_plan }
 import ./player { answer, played, take_steps }
 import ./report
 
@@ -51,6 +49,28 @@ test "the hint passes over later jobs whose undoing wouldn't help" {
   var game = played(nearly_won(3), ["evict nina 1920", "plant roses 1920"])
   expect hint(game) == "The pipes knock out a message: undo evict Nina in the 1920s."
   expect follow_hints(edit game).contains("You win")
+}
+
+test "of two undos that would each win, the plan takes the later job's" {
+  rival = Lodger { ..ada, family: :hart, until: 5 }
+  attic = [Lodger { ..ada, until: 5 }, rival]
+  house = House { lodgers: downstairs + attic, mishaps: [Mishap { decade: 5, part: :roof }] }
+  var game = Game(house, 2)
+  for lodger in attic { _ = game.work(:do(Job { decade: 0, work: :evict(lodger) })) }
+
+  plan = find_plan_with_undo(game) else panic("there's a plan")
+  expect plan.steps[0] == :work(:undo(Job { decade: 0, work: :evict(rival) }))
+}
+
+test "a plan that begins with an undo really wins" (seed: Int) {
+  var game = deal.new_game(seed), rng = random.new(seed)
+  for _ in 0..3 {
+    _ = game.work(:do(random_job(game.history, edit rng))) catch :too_dear(_, _) { continue }
+  }
+
+  plan = find_plan_with_undo(game) else return
+  take_steps(edit game, plan.steps)
+  expect game.is_won()
 }
 
 test "the hint says to end the turn if the undo has to wait for the rent" {
@@ -103,6 +123,25 @@ test "the hint names an undo that wins at once, though it sees a longer win with
   expect hint(game) == "The pipes knock out a message: undo evict Orla in the 1960s."
   expect answer(edit game, "undo evict orla 1960")
     .ends_with("You win, in 6 turns (par is 5) and with £25 in hand.")
+}
+
+test "of two jobs that win at once, the next step is the plan's" {
+  baker = Lodger { ..edith, trade: :baker, from: 5, until: 5, arrival: :booked }
+  game = Game(House { lodgers: downstairs + [Lodger { ..ada, until: 4 }, baker] }, 1)
+  expect wins_at_once(game, :do(Job { decade: each(3, 4), work: :plant(:apple) }))
+  expect next_step(game) == :work(:do(Job { decade: 4, work: :plant(:apple) }))
+}
+
+test "of two undos that win at once, the next step is the later job's" {
+  attic = [Lodger { ..ada, until: 5 }, Lodger { ..ada, family: :hart, until: 5 }]
+  evictions = attic.map(lodger => Job { decade: 0, work: :evict(lodger) })
+  house = House { lodgers: downstairs + attic, mishaps: [Mishap { decade: 0, part: :roof }] }
+  var game = Game(house, 2)
+  for job in evictions + [Job { decade: 0, work: :repair(:roof) }] { _ = game.work(:do(job)) }
+  _ = game.end_turn()
+
+  expect evictions.all(job => wins_at_once(game, :undo(job)))
+  expect next_step(game) == :work(:undo(evictions[1]))
 }
 
 fn wins_by(game: Game, line: Str) -> Bool {

@@ -2,8 +2,8 @@
 import ./command
 import ./deal { par }
 import ./game { Game, Refusal, happy_count, jobs_per_turn, obstacle }
+import ./hints
 import ./jobs { Action, Job }
-import ./planner
 import ./rent { lettings }
 import ./report
 import ./views
@@ -194,7 +194,7 @@ fn imagine(game: Game, action: Action, edit reply: Reply) {
 }
 
 fn hint(game: Game) -> Text {
-  step = planner.next_step(game)
+  step = hints.next_step(game)
     else return "The house is silent. It can see no way to win from here, though there may be one."
 
   match step {
