@@ -62,11 +62,17 @@ pub fn Game.new(take house: House, turn_limit: Int) -> Game {
 
 pub fn happy_count(history: History) -> Int { lettings.count(letting => letting.is_happy(history)) }
 
+pub fn is_all_happy(history: History) -> Bool {
+  claim result == every letting: Letting { letting.is_happy(history) }
+
+  prove every letting: Letting { lettings.has(letting) } by { is_listed(letting) }
+  happy_count(history) == lettings.size
+}
+
 pub fn Game.is_won(self) -> Bool {
   claim result == every letting: Letting { letting.is_happy(@history) }
 
-  prove every letting: Letting { lettings.has(letting) } by { is_listed(letting) }
-  happy_count(@history) == lettings.size
+  is_all_happy(@history)
 }
 
 pub fn Game.is_over(self) -> Bool { @is_won() or @turns_ended >= @turn_limit }

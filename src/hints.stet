@@ -1,12 +1,12 @@
 // Chooses the step that a hint names. No house depends on this, so a hint that should see further
 // is improved here, and not in the planner.
-import ./game { Game, happy_count, obstacle }
+import ./game { Game, is_all_happy, obstacle }
 import ./history { History, standing_after, undone_jobs_leave_no_trace }
 import ./house { House, Part, Plant, decade_count }
 import ./jobs { Action, Job, Work }
 import ./lodger_proofs { lodgers_belong }
 import ./planner { Plan, Step, carries_on, extended, find_plan, leases_to_no_granddaughter }
-import ./rent { Letting, is_listed, lettings }
+import ./rent { Letting }
 
 // A job that wins at once, or else an undo that does, or else the first step of a plan.
 pub fn next_step(game: Game) -> Step? {
@@ -66,7 +66,7 @@ fn wins_at_once(game: Game, action: Action) -> Bool {
   var history = copy game.history
   _ = history.apply(action)
   proof jobs_decide_a_win(history)
-  happy_count(history) == lettings.size
+  is_all_happy(history)
 }
 
 // The jobs that a hint may name, which are all but granddaughters' leases. Most of them make no
@@ -118,11 +118,8 @@ pub spec fn leave_all_happy(jobs: [Job], house: House) -> Bool {
 }
 
 proof fn jobs_decide_a_win(history: History) {
-  claim leave_all_happy(history.jobs, history.house) == (happy_count(history) == lettings.size)
+  claim leave_all_happy(history.jobs, history.house) == is_all_happy(history)
 
-  prove every letting: Letting { lettings.has(letting) } by { is_listed(letting) }
-  prove (happy_count(history) == lettings.size)
-    == every letting: Letting { letting.is_happy(history) }
   prove every other: History {
     if other.house == history.house and other.jobs == history.jobs { other.facts == history.facts }
   } by {
