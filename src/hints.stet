@@ -63,8 +63,7 @@ fn wins_at_once(game: Game, action: Action) -> Bool {
   claim result == is_winning(game, action)
 
   if game.refusal(action) is not none { return false }
-  var history = copy game.history
-  _ = history.apply(action)
+  (history, _) = game.history.imagine(action)
   proof jobs_decide_a_win(history)
   is_all_happy(history)
 }

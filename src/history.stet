@@ -116,6 +116,13 @@ pub fn History.apply(edit self, action: Action) -> List<Rewrite> {
   rewrites(@house, @jobs, job, facts_before, @facts)
 }
 
+// History as the action would leave it, and what that would rewrite.
+pub fn History.imagine(self, action: Action) -> (History, List<Rewrite>) {
+  var imagined = copy self
+  changes = imagined.apply(action)
+  (imagined, changes)
+}
+
 // The facts depend on nothing but the house and the jobs that stand. So after any undo, they're
 // just as if those were the only jobs that had ever been done.
 pub proof fn undone_jobs_leave_no_trace(one: History, other: History) {

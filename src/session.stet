@@ -178,15 +178,14 @@ fn work(edit game: Game, action: Action, edit reply: Reply) {
   }
 }
 
-// Tries the action on a copy of history, whether or not the player can afford it.
+// Reports what the action would do, whether or not the player can afford it.
 fn imagine(game: Game, action: Action, edit reply: Reply) {
   if obstacle(game.history, action) is some(refusal) {
     reply.say(excuse(action.job(), refusal))
     return
   }
 
-  var history = copy game.history
-  rewrites = history.apply(action)
+  (history, rewrites) = game.history.imagine(action)
   reply.say("Suppose you {report.headline(action)}.")
   reply.lines.extend(report.changes(history, action, rewrites))
   reply.lines.extend(report.rent_changes(game.book, rewrites))

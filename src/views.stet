@@ -86,8 +86,8 @@ pub fn standing_jobs(history: History) -> List<Text> {
 }
 
 fn changes_a_fact(history: History, job: Job) -> Bool {
-  var without = copy history
-  not without.apply(:undo(job)).is_empty()
+  (_, rewrites) = history.imagine(:undo(job))
+  not rewrites.is_empty()
 }
 
 // Everyone who may ever come to the door, by the room that they're after.
