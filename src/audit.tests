@@ -218,7 +218,7 @@ fn Change.lodger_grounds(self, decade: Decade, room: Room) -> List<Ground> {
   if come is some(heir) and is_leased_heir(@after, decade, heir) { return found }
   if gone is some(heir)
       and is_leased_heir(@before, decade, heir)
-      and not @after.is_evicted(heir, decade) {
+      and not is_evicted(@after, decade, heir) {
     return found
   }
 
@@ -240,6 +240,10 @@ fn Change.lodger_grounds(self, decade: Decade, room: Room) -> List<Ground> {
   found
 }
 
+fn is_evicted(history: History, decade: Decade, lodger: Lodger) -> Bool {
+  history.jobs.any(job => job.work == :evict(lodger) and job.decade <= decade)
+}
+
 fn is_leased_heir(history: History, decade: Decade, lodger: Lodger) -> Bool {
   lodger.arrival is :granddaughter and history.jobs.has(Job { decade, work: :lease(lodger) })
 }
@@ -247,7 +251,7 @@ fn is_leased_heir(history: History, decade: Decade, lodger: Lodger) -> Bool {
 // Who would have a claim to the room in a later decade, if its lodger were happy in this one.
 fn successor(history: History, decade: Decade, room: Room, later: Decade) -> Lodger? {
   lodger = try history.lodger(decade, room)
-  if later == decade + 1 and later <= lodger.until and not history.is_evicted(lodger, later) {
+  if later == decade + 1 and later <= lodger.until and not is_evicted(history, later, lodger) {
     return lodger
   }
 

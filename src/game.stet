@@ -115,14 +115,16 @@ pub fn obstacle(history: History, action: Action) -> Refusal? {
 }
 
 fn lease_obstacle(history: History, decade: Decade, lodger: Lodger) -> Refusal? {
-  if not lodger.from <= decade <= lodger.until { return :out_of_town(lodger) }
-  if history.is_evicted(lodger, decade) { return :was_evicted(lodger) }
+  if not lodger.is_in_town(decade) { return :out_of_town(lodger) }
+  exclusion = history.exclusion(lodger, decade)
+  if exclusion == :evicted { return :was_evicted(lodger) }
   if history.lodger(decade, lodger.room) is some(other) { return :taken_by(other) }
   if history.fact(decade, :part(lodger.room.fabric)) is :broken {
     return :unfit(lodger.room.fabric)
   }
 
-  if history.is_grandparent_evicted(lodger, decade) { :grandparent_evicted(lodger) } else { none }
+  // A granddaughter meets any lease's refusals first, in their usual order, and only then her own.
+  if exclusion == :grandparent_evicted { :grandparent_evicted(lodger) } else { none }
 }
 
 pub fn Game.refusal(self, action: Action) -> Refusal? {

@@ -47,12 +47,18 @@ pub fn History.lodger(self, decade: Decade, room: Room) -> Lodger? {
   if @fact(decade, :lodger(room)) is :home_of(lodger) { lodger } else { none }
 }
 
-pub fn History.is_evicted(self, lodger: Lodger, decade: Decade) -> Bool {
-  @jobs.any(job => job.work == :evict(lodger) and job.decade <= decade)
-}
+pub type Exclusion = evicted | grandparent_evicted
 
-pub fn History.is_grandparent_evicted(self, lodger: Lodger, decade: Decade) -> Bool {
-  @jobs.any(job => job.evicts_grandparent_of(lodger) and job.decade <= decade)
+// Whose eviction keeps someone out of a decade, if any does. Their own comes first.
+pub fn History.exclusion(self, lodger: Lodger, decade: Decade) -> Exclusion? {
+  var found: Exclusion? = none
+  for job in @jobs {
+    if job.decade > decade { continue }
+    if job.work == :evict(lodger) { return :evicted }
+    if job.evicts_grandparent_of(lodger) { found = :grandparent_evicted }
+  }
+
+  found
 }
 
 // The jobs that stand after an action.

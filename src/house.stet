@@ -58,6 +58,8 @@ pub data Lodger {
   arrival: Arrival,
 }
 
+pub fn Lodger.is_in_town(self, decade: Decade) -> Bool { @from <= decade <= @until }
+
 // The decades from a lodger's last one to their granddaughter's first.
 pub const generation = 3
 

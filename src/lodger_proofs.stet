@@ -31,7 +31,7 @@ pub proof fn granddaughters_follow(history: History, heir: Lodger, room: Room, d
       and history.fact(heir.from - generation, :lodger(room)) is :home_of(elder)
       and heir.is_granddaughter_of(elder))
     or (history.jobs.any(job => job.work == :lease(heir))
-      and not history.is_grandparent_evicted(heir, heir.from))
+      and not history.jobs.any(job => job.evicts_grandparent_of(heir) and job.decade <= heir.from))
 
   // If she stayed on from the decade before, the same holds there.
   if decade > 0 and history.fact(decade - 1, :lodger(room)) == :home_of(heir) {

@@ -87,7 +87,7 @@ fn ideas(history: History) -> List<Job> {
     lettings.first_where(letting => not letting.is_happy(history)) else return []
   lodger = history.lodger(decade, room) else {
     callers = history.house.lodgers.filter(each => {
-      each.room == room and each.from <= decade <= each.until and each.arrival is not :granddaughter
+      each.room == room and each.is_in_town(decade) and each.arrival is not :granddaughter
     })
 
     return callers.map(each => Job { decade, work: :lease(each) })

@@ -194,7 +194,7 @@ fn Question.newcomer(self, room: Room, arrival: Arrival) -> Lodger? {
 }
 
 fn Question.is_welcome(self, lodger: Lodger) -> Bool {
-  lodger.from <= @topic.decade <= lodger.until and not @has_job(:evict(lodger))
+  lodger.is_in_town(@topic.decade) and not @has_job(:evict(lodger))
 }
 
 // An evicted lodger's granddaughter never moves in, even with a lease.

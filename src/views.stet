@@ -1,6 +1,6 @@
 // Ways to look at the game. None of them changes it.
 import unicode
-import ./game { Game, happy_count, obstacle }
+import ./game { Game, happy_count }
 import ./history { History }
 import ./house { Decade, House, Lodger, Part, Plant, Room, decade_count }
 import ./jobs { Job, Work }
@@ -97,23 +97,12 @@ pub fn people(history: History) -> List<Text> {
     if not rows.is_empty() { rows.push([]) }
     rows.push([room.name.upper_ascii(), "", "In town", "Wants", "Notes"])
     for lodger in callers(history.house, room) {
-      // There isn't room on the line for an eviction as well as a booking and an heir.
-      remarks = if history.is_evicted(lodger, lodger.until) {
-        habit_note(lodger) + ["evicted"]
-      } else {
-        notes(
-          history.house,
-          lodger,
-          is_barred: history.is_grandparent_evicted(lodger, lodger.until),
-        )
-      }
-
       rows.push([
         first_name(lodger),
         lodger.trade.title,
         span(lodger.from, lodger.until),
         lodger.trade.want.wish,
-        remarks.join(", "),
+        notes(history, lodger, lodger.until).join(", "),
       ])
     }
   }
@@ -126,21 +115,26 @@ fn callers(house: House, room: Room) -> List<Lodger> {
   house.lodgers.filter(each => each.room == room).sorted_by(each => each.from)
 }
 
-fn habit_note(lodger: Lodger) -> List<Text> {
-  if lodger.trade.habit is :harmless { [] } else { [lodger.trade.habit.name] }
-}
+// A lodger's habit, how they come, their heir, and any eviction that keeps them out of this decade.
+fn notes(history: History, lodger: Lodger, decade: Decade) -> List<Text> {
+  var found = List<Text>()
+  if lodger.trade.habit is not :harmless { found.push(lodger.trade.habit.name) }
 
-// What's true of a lodger in any decade. Only `is_barred` depends on what the player does.
-fn notes(house: House, lodger: Lodger, is_barred: Bool = false) -> List<Text> {
-  var found = habit_note(lodger)
+  // There isn't room on the line for an eviction as well as a booking and an heir.
+  exclusion = history.exclusion(lodger, decade)
+  if exclusion == :evicted { return found + ["evicted"] }
+
   match lodger.arrival {
     :booked => found.push("booked")
-    :granddaughter if is_barred => found.push("{lodger.family.first_name}'s barred heir")
+    :granddaughter if exclusion == :grandparent_evicted =>
+      found.push("{lodger.family.first_name}'s barred heir")
     :granddaughter => found.push("{lodger.family.first_name}'s heir")
     :applicant => {}
   }
 
-  if house.lodgers.any(each => each.is_granddaughter_of(lodger)) { found.push("has an heir") }
+  if history.house.lodgers.any(each => each.is_granddaughter_of(lodger)) {
+    found.push("has an heir")
+  }
 
   found
 }
@@ -151,11 +145,11 @@ pub fn decade_in_full(history: History, decade: Decade) -> List<Text> {
   for room in Room.all {
     lines.extend(paragraph(room_in_full(history, decade, room), capitalized(room.name).pad_end(9)))
     if history.lodger(decade, room) is some(lodger) {
-      lines.extend(paragraph(profile(history.house, lodger), "    here "))
+      lines.extend(paragraph(profile(history, lodger, decade), "    here "))
     }
 
     for lodger in callers(history.house, room).filter(each => is_asking(history, decade, each)) {
-      lines.extend(paragraph(profile(history.house, lodger), "  asking "))
+      lines.extend(paragraph(profile(history, lodger, decade), "  asking "))
     }
   }
 
@@ -170,10 +164,9 @@ pub fn decade_in_full(history: History, decade: Decade) -> List<Text> {
 
 // Whether the lodger would take a lease, if the room were free and fit.
 fn is_asking(history: History, decade: Decade, lodger: Lodger) -> Bool {
-  history.lodger(decade, lodger.room) != lodger
-    and not history.is_grandparent_evicted(lodger, decade)
-    and obstacle(history, :do(Job { decade, work: :lease(lodger) })) is none
-      | some(:taken_by(_) | :unfit(_))
+  lodger.is_in_town(decade)
+    and history.lodger(decade, lodger.room) != lodger
+    and history.exclusion(lodger, decade) is none
 }
 
 fn room_in_full(history: History, decade: Decade, room: Room) -> Text {
@@ -196,8 +189,8 @@ fn garden_in_full(history: History, decade: Decade) -> Text {
   if plants.is_empty() { "Nothing but grass." } else { capitalized(plants.join(", ")) + "." }
 }
 
-fn profile(house: House, lodger: Lodger) -> Text {
-  details = ["wants {lodger.trade.want.wish}"] + notes(house, lodger)
+fn profile(history: History, lodger: Lodger, decade: Decade) -> Text {
+  details = ["wants {lodger.trade.want.wish}"] + notes(history, lodger, decade)
   "{first_name(lodger)} {lodger.family.surname}, {lodger.trade.title}, {span(lodger.from, lodger.until)}: {details.join(", ")}"
 }
 
