@@ -1,13 +1,14 @@
 // Reads what the player types.
 import ./house { Decade, House, Lodger, Part, Plant, Room }
-import ./jobs { Job, Work }
+import ./jobs { Action, Job, Work }
 import ./words { first_name }
 
+// What the player asks to do or to imagine. Only the game knows which job is the latest.
+pub type Order = named(Action) | undo_latest
+
 pub type Command =
-  | work(Job)
-  | imagine(Job)
-  | undo(Job?)  // With none, it's the latest job that stands.
-  | imagine_undo(Job?)
+  | work(Order)
+  | imagine(Order)
   | hint
   | end_turn
   | house
@@ -36,7 +37,7 @@ pub spec fn names_a_room(line: Str) -> Bool {
 }
 
 pub fn parse(line: Str, house: House) -> Command {
-  claim if succeeds and result is :work(job) { not job.lets_in_stranger(house) }
+  claim if succeeds and result is :work(:named(:do(job))) { not job.lets_in_stranger(house) }
   claim if succeeds and names_a_room(line) { result is not (:end_turn | :quit) }
 
   lower = line.lower_ascii()
@@ -46,11 +47,9 @@ pub fn parse(line: Str, house: House) -> Command {
     ["end"] | ["end", "turn"] if rooms.is_empty() => :end_turn
     ["house"] | ["look"] => :house
     ["look", when] | ["look", "at", when] => :look(parse_decade(when))
-    ["undo"] if is_bare_undo(lower, rooms) => :undo(none)
-    ["undo", ..] => :undo(parse_job(words[1..], rooms, house))
-    ["imagine", "undo"] if is_bare_undo(lower, rooms) => :imagine_undo(none)
-    ["imagine", "undo", ..] => :imagine_undo(parse_job(words[2..], rooms, house))
-    ["imagine", ..] => :imagine(parse_job(words[1..], rooms, house))
+    ["undo"] if is_bare_undo(lower, rooms) => :work(:undo_latest)
+    ["imagine", "undo"] if is_bare_undo(lower, rooms) => :imagine(:undo_latest)
+    ["imagine", ..] => :imagine(:named(parse_action(words[1..], rooms, house)))
     ["hint"] => :hint
     ["people"] => :people
     ["book"] | ["rent"] | ["rent", "book"] => :book
@@ -58,13 +57,20 @@ pub fn parse(line: Str, house: House) -> Command {
     ["rules"] => :rules
     ["help"] | ["?"] => :help
     ["quit"] if rooms.is_empty() => :quit
-    else => :work(parse_job(words, rooms, house))
+    else => :work(:named(parse_action(words, rooms, house)))
   }
 }
 
 // Fillers and rooms count here, since "undo the tree" or "undo attic" may not mean the latest job.
 fn is_bare_undo(line: Str, rooms: [Room]) -> Bool {
   rooms.is_empty() and line.words().last() == "undo"
+}
+
+fn parse_action(words: [Str], rooms: [Room], house: House) -> Action {
+  match words {
+    ["undo", ..] => :undo(parse_job(words[1..], rooms, house))
+    else => :do(parse_job(words, rooms, house))
+  }
 }
 
 fn parse_job(words: [Str], rooms: [Room], house: House) -> Job {

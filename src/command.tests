@@ -5,14 +5,14 @@ fn read(line: Str) -> Command { parse(line, House { lodgers: [ada, tess] }) }
 
 test "a job can be typed tersely or in full" {
   line = each("repair roof 1930", "  Mend the ROOF in the 1930s ", "fix roof 30", "fix roof 30s")
-  expect read(line) == :work(Job { decade: 1, work: :repair(:roof) })
+  expect read(line) == :work(:named(:do(Job { decade: 1, work: :repair(:roof) })))
 }
 
 test "every job can be typed as the game words it" (decade: Decade, part: Part, plant: Plant) {
   job = Job { decade, work: each(Work.repair(part), :plant(plant), :lease(ada), :evict(tess)) }
-  expect read(report.describe(job)) == :work(job)
-  expect read("undo {report.describe(job)}") == :undo(job)
-  expect read("imagine undo {report.describe(job)}") == :imagine_undo(job)
+  expect read(report.describe(job)) == :work(:named(:do(job)))
+  expect read("undo {report.describe(job)}") == :work(:named(:undo(job)))
+  expect read("imagine undo {report.describe(job)}") == :imagine(:named(:undo(job)))
 }
 
 test "a job isn't done in another room than the one that's named" {
@@ -37,7 +37,8 @@ test "wherever a line names a room, the job is refused if it's somewhere else" {
       expect read(line) fails :wrong_room
       expect read("imagine {line}") fails :wrong_room
     } else {
-      expect read(line) == :work(job) and read("imagine {line}") == :imagine(job)
+      expect read(line) == :work(:named(:do(job)))
+        and read("imagine {line}") == :imagine(:named(:do(job)))
     }
   }
 }
@@ -72,7 +73,7 @@ test "a mistake says which word is wrong" {
 
 test "undo needs no job" {
   line = each("undo", " UNDO ")
-  expect read(line) == :undo(none) and read("imagine {line}") == :imagine_undo(none)
+  expect read(line) == :work(:undo_latest) and read("imagine {line}") == :imagine(:undo_latest)
 }
 
 test "whatever follows undo is read as a job, with a job's mistakes" {

@@ -1,5 +1,5 @@
 // The conversation with the player: a line comes in, and some lines go out.
-import ./command
+import ./command { Order }
 import ./deal { par }
 import ./game { Game, Refusal, happy_count, jobs_per_turn, obstacle }
 import ./hints
@@ -101,9 +101,11 @@ pub fn respond(edit game: Game, line: Str) -> Reply {
   // A job stands until the player types an undo that means that very job.
   claim every job in old game.history.jobs {
     game.history.jobs.has(job)
-      or (command.parse(line, old game.history.house) returns request
-        and request is :undo(named)
-        and (named else (old game.history.jobs).last()) == job)
+      or (command.parse(line, old game.history.house) returns request and match request {
+        :work(:named(:undo(named))) => named == job
+        :work(:undo_latest) => (old game.history.jobs).last() == job
+        else => false
+      })
   }
 
   // Nothing that's typed loses a receipt.
@@ -112,9 +114,9 @@ pub fn respond(edit game: Game, line: Str) -> Reply {
   // Only ending the turn, or a job or an undo that isn't refused, changes the game.
   claim identical(game, old game)
     or (command.parse(line, old game.history.house) returns request and match request {
-      :work(job) => (old game).refusal(:do(job)) is none
-      :undo(named) =>
-        undoing(old game, named) is some(action) and (old game).refusal(action) is none
+      :work(:named(action)) => (old game).refusal(action) is none
+      :work(:undo_latest) =>
+        (old game.history.jobs).last() is some(job) and (old game).refusal(:undo(job)) is none
       :end_turn => true
       else => false
     })
@@ -122,7 +124,7 @@ pub fn respond(edit game: Game, line: Str) -> Reply {
   // A line with a room's name only ends the turn or the game by way of a job or an undo.
   claim if command.names_a_room(line)
       and (result.is_last or game.turns_ended != old game.turns_ended) {
-    command.parse(line, old game.history.house) returns request and request is :work(_) | :undo(_)
+    command.parse(line, old game.history.house) returns request and request is :work(_)
   }
 
   var reply = Reply {}
@@ -133,12 +135,9 @@ pub fn respond(edit game: Game, line: Str) -> Reply {
   }
 
   match request {
-    :work(job) => work(edit game, :do(job), edit reply)
-    :imagine(job) => imagine(game, :do(job), edit reply)
-    :undo(named) if undoing(game, named) is some(action) => work(edit game, action, edit reply)
-    :imagine_undo(named) if undoing(game, named) is some(action) =>
-      imagine(game, action, edit reply)
-    :undo(_) | :imagine_undo(_) => reply.say(no_such_job)
+    :work(order) if action_for(order, game) is some(action) => work(edit game, action, edit reply)
+    :imagine(order) if action_for(order, game) is some(action) => imagine(game, action, edit reply)
+    :work(_) | :imagine(_) => reply.say(no_such_job)
     :hint => reply.say(hint(game))
     :end_turn => end_turn(edit game, edit reply)
     :house => {
@@ -157,8 +156,13 @@ pub fn respond(edit game: Game, line: Str) -> Reply {
   reply
 }
 
-// The undoing of the job that's named, or else of the latest that stands, if any does.
-fn undoing(game: Game, named: Job?) -> Action? { :undo(try (named else game.history.jobs.last())) }
+// There's none if the order is to undo the latest job, and no job stands.
+fn action_for(order: Order, game: Game) -> Action? {
+  match order {
+    :named(action) => action
+    :undo_latest => :undo(try game.history.jobs.last())
+  }
+}
 
 fn work(edit game: Game, action: Action, edit reply: Reply) {
   proved require if action is :do(job) { not job.lets_in_stranger(game.history.house) }
