@@ -29,7 +29,8 @@ pub table Mistake | message: Str {
   wrong_room      | "That job isn't in that room. Type help for the jobs, or people for the rooms."
 }
 
-// These let "repair the roof in the 1920s" mean "repair roof 1920".
+// These let "repair the roof in the 1920s" mean "repair roof 1920". "tree" is one because the game
+// itself says "plant an apple tree", and a hint has to work when it's typed back.
 const fillers: List<Text> = ["the", "a", "an", "in", "to", "tree"]
 
 pub spec fn names_a_room(line: Str) -> Bool {
@@ -41,29 +42,43 @@ pub fn parse(line: Str, house: House) -> Command {
   claim if succeeds and names_a_room(line) { result is not (:end_turn | :quit) }
 
   lower = line.lower_ascii()
-  rooms = lower.words().filter_map(word => Room.from_name(word))
-  words = lower.words().filter(word => not fillers.has(word) and Room.from_name(word) is none)
+  var words = List<Str>(), ends_with_filler = false
+  for word in lower.words() {
+    invariant if names_a_room(line) {
+      (words + _rest.remaining()).any(each => Room.from_name(each) is not none)
+    }
+
+    ends_with_filler = fillers.has(word)
+    if not ends_with_filler { words.push(word) }
+  }
+
+  // These are read with any room's name still among the words, since "quit the attic" may be meant
+  // as notice to a lodger. Likewise "undo attic" and "undo the tree" may not mean the latest job.
   match words {
-    ["end"] | ["end", "turn"] if rooms.is_empty() => :end_turn
+    ["end"] | ["end", "turn"] => :end_turn
+    ["quit"] => :quit
+    ["undo"] if not ends_with_filler => :work(:undo_latest)
+    ["imagine", "undo"] if not ends_with_filler => :imagine(:undo_latest)
+    else => parse_around_rooms(words, house)
+  }
+}
+
+// The commands that may have a room's name anywhere among their words. Only a job heeds it.
+fn parse_around_rooms(take words: List<Str>, house: House) -> Command {
+  rooms = words.filter_map(word => Room.from_name(word))
+  words.retain(word => Room.from_name(word) is none)
+  match words {
     ["house"] | ["look"] => :house
     ["look", when] | ["look", "at", when] => :look(parse_decade(when))
-    ["undo"] if is_bare_undo(lower, rooms) => :work(:undo_latest)
-    ["imagine", "undo"] if is_bare_undo(lower, rooms) => :imagine(:undo_latest)
-    ["imagine", ..] => :imagine(:named(parse_action(words[1..], rooms, house)))
     ["hint"] => :hint
     ["people"] => :people
     ["book"] | ["rent"] | ["rent", "book"] => :book
     ["jobs"] => :jobs
     ["rules"] => :rules
     ["help"] | ["?"] => :help
-    ["quit"] if rooms.is_empty() => :quit
+    ["imagine", ..] => :imagine(:named(parse_action(words[1..], rooms, house)))
     else => :work(:named(parse_action(words, rooms, house)))
   }
-}
-
-// Fillers and rooms count here, since "undo the tree" or "undo attic" may not mean the latest job.
-fn is_bare_undo(line: Str, rooms: [Room]) -> Bool {
-  rooms.is_empty() and line.words().last() == "undo"
 }
 
 fn parse_action(words: [Str], rooms: [Room], house: House) -> Action {

@@ -76,6 +76,17 @@ test "undo needs no job" {
   expect read(line) == :work(:undo_latest) and read("imagine {line}") == :imagine(:undo_latest)
 }
 
+test "a filler may come before a bare undo, but a room's name may not" {
+  expect read("the undo") == :work(:undo_latest)
+  expect read("imagine an undo") == :imagine(:undo_latest)
+  expect read(each("attic undo", "imagine attic undo")) fails :unknown_command
+}
+
+test "a command that only shows something ignores a room's name" {
+  expect read("look at the attic in the 1930s") == :look(1)
+  expect read("cellar people") == :people and read("rent book parlour") == :book
+}
+
 test "whatever follows undo is read as a job, with a job's mistakes" {
   verb = each("undo", "imagine undo")
   rest = each("dance", "undo", "end", "the tree", "attic", "imagine plant roses 1920")
