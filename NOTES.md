@@ -31,9 +31,8 @@ None.
 The game's `rules` command gives the rules of decay, lodgers, habits, the garden, rent and undoing.
 
 Turns and money:
-- You start with £10. A room's rent rises by £1 a decade, and a job's price by a third of its price
-  in the 1920s, rounded down. Neither depends on who the lodger is.
-- You lose if the turns run out before every room is happy.
+- A room's rent rises by £1 a decade, and a job's price by a third of its price in the 1920s,
+  rounded down. Neither depends on who the lodger is.
 - The third job ends the turn, and so does the job that wins. Unused jobs aren't carried over.
 - Games aren't saved. The same house number and commands always give the same game.
 

@@ -1,26 +1,43 @@
 # Lodgers in Six Decades
 
-You own one boarding house in six decades at once, from the 1920s to the 1970s, and have one
-toolbox. Each turn you get three repairs, leases, evictions or plantings, in any decades you like.
-After each, later history is replayed, and a report says what changed and why. You have seven turns
-to leave a happy lodger in all three rooms of every decade.
+This is a puzzle game for the terminal. You own one boarding house in six decades at once, from the
+1920s to the 1970s, and have one toolbox. Whenever you do a job in one decade, the later ones are
+replayed, and a report says what changed and why. You win by leaving a happy lodger in all three
+rooms of every decade, and you lose if your seven turns run out first.
 
-A job stands until you undo it, which you can do in any turn. An undo is one of the turn's three
-jobs, and costs the job's price again. History is then as if you'd never done that job, but nothing
-is refunded, and rent stays collected. Your other jobs go on standing, even if they've become
-pointless. Of two leases for one room and decade, the one that you gave first wins. You can't undo
-an undo, but you can do the job again.
-
-A granddaughter comes by herself if her grandparent was happy here to the end. Whether or not they
-were, you can give her an ordinary lease for any decade that she's in town, though `hint` never
-suggests it. But while her grandparent's eviction stands, she takes no lease, and any that she
-already has is cancelled. `people` then lists her as their "barred heir", unless she's evicted too.
+## Starting a game
+Build the game and run it from this folder, and then type one command on each line.
 
     stet build
-    tmp/main       # plays house No. 1
-    tmp/main 42    # each number is a different house
+    tmp/main
 
-Type one command on each line. In house No. 1, `repair boiler 1930` gives:
+That plays house No. 1. Each number is a different house, so `tmp/main 42` is another puzzle.
+
+This example starts a game and does one job:
+
+    echo 'repair boiler 1930' | tmp/main
+
+It prints the house as you find it, and then all that the repair has changed:
+
+    LODGERS IN SIX DECADES
+
+    You have inherited No. 1, Lantern Street, six times over: its doors open onto
+    every decade from the 1920s to the 1970s. You have one toolbox, 3 jobs a turn
+    and 7 turns before the doors close. Leave a happy lodger in every room of every
+    decade.
+
+           Attic      Parlour  Cellar   Broken              Garden
+    1920s  :) Walter  :) Vera  :) Saul
+    1930s  :( Walter  :( Vera  empty    roof boiler drains
+    1940s  ruined     ruined   ruined   roof boiler drains
+    1950s  ruined     ruined   ruined   roof boiler drains
+    1960s  ruined     ruined   ruined   roof boiler drains
+    1970s  ruined     ruined   ruined   roof boiler drains
+
+    Start with look 1920 and people. Type help for the commands, and rules for how
+    it all works.
+
+    Turn 1 of 7 | 3 jobs left | £10, and £6 due | 3 of 18 happy
 
     You repair the boiler in the 1930s, for £4.
       1930s-70s  The boiler works, because of your repair.
@@ -31,94 +48,110 @@ Type one command on each line. In house No. 1, `repair boiler 1930` gives:
                  happy in the 1930s. Mood: short of birds to watch.
       Rent book  Now due: 1930s parlour £4.
 
+    Turn 1 of 7 | 2 jobs left | £6, and £10 due | 4 of 18 happy
+
+## How to play
+A *job* is a repair, a planting, a lease or an eviction. You get three jobs a turn, in any decades
+that you like, and each costs money. You start with £10, and happy lodgers pay their rent when a
+turn ends. Each room only ever pays once for each decade.
+
+A lodger is happy when two things are true:
+- **The house works for their room.** The attic needs the roof, the parlour needs the boiler and the
+  cellar needs the drains. If you leave one of those broken, its room is ruined by the next decade,
+  and nobody can live there until you repair the ceiling, the walls or the floor.
+- **They have the one thing that they want.** That may be a dry bed, warmth, good drains, roses,
+  apples, a poplar or no poplar. It may also be quiet, which a noisy lodger just above or below them
+  spoils.
+
+Begin with `look 1920` and `people`, which say who is in town and what they want. Some lodgers come
+by themselves, and the rest need a lease. `rules` tells you how one decade leads to the next.
+
 | Command | What it does |
 |-|-|
-| `repair roof 1930` | or the boiler, drains, ceiling, walls or floor |
-| `plant apple 1940` | or roses, or a poplar |
-| `lease oskar 1930`, `evict vera 1930` | lets a room, or empties it |
-| `undo plant apple 1940`, `undo` | undoes that job, or the latest that still stands |
-| `imagine plant poplar 1920`, `imagine undo` | shows what any job or undo would rewrite, for free |
-| `jobs` | lists the jobs that stand, with their prices, and says which make no difference now, or only bar leases |
-| `house`, `look 1930`, `people`, `book` | shows the house, a decade, the lodgers or the rent book |
-| `end` | ends the turn early, and collects the rent |
-| `hint` | suggests a next step |
-| `rules`, `help`, `quit` | |
+| `repair roof 1930` | Repairs the roof. You can also repair the boiler, drains, ceiling, walls or floor. |
+| `plant apple 1940` | Plants an apple tree. You can also plant roses or a poplar. |
+| `lease oskar 1930` | Gives someone who is in town the room that they're after. |
+| `evict vera 1930` | Turns a lodger out from that decade on. |
+| `undo plant apple 1940`, `undo` | Undoes that job, or the latest one that still stands. |
+| `imagine plant poplar 1920`, `imagine undo` | Shows what any job or undo would change, for free. |
+| `jobs` | Lists the jobs that stand, with their prices. |
+| `house`, `look 1930`, `people`, `book` | Shows the house, a decade, the lodgers or the rent book. |
+| `end` | Ends the turn early, and collects the rent. |
+| `hint` | Suggests a next step. |
+| `rules`, `help` | Explains the rules, or lists the commands. |
+| `quit` | Leaves the game. |
 
-If a job that you can pay for would win at once, and isn't a granddaughter's lease, `hint` names
-such a job. Failing that, it names an undo that you can pay for and that would win at once. It may
-miss a win that takes more than one step.
+### Undoing
+A job stands until you undo it, which you can do in any turn. An undo is one of the turn's three
+jobs, and costs the job's price again. History is then as if you'd never done that job, but nothing
+is refunded, and rent stays collected. Your other jobs go on standing, even if they've become
+pointless. Of two leases for one room and decade, the one that you gave first wins. You can't undo
+an undo, but you can do the job again.
+
+### Granddaughters
+Some lodgers have an heir, a granddaughter who is in town thirty years after their last decade. She
+comes by herself if her grandparent was happy here to the end, and the room is free. Whether or not
+they were happy, you can give her an ordinary lease for any decade that she's in town. But while her
+grandparent's eviction stands, she takes no lease, and any that she already has is cancelled.
+`people` then lists her as their "barred heir", unless she's evicted too.
+
+### Hints
+A hint never suggests giving a granddaughter a lease. If any other job that you can pay for would
+win at once, `hint` names such a job. Failing that, it names an undo that you can pay for and that
+would win at once. Otherwise it looks further ahead, but **it may miss a win that takes more than
+one step.**
 
 ## What's proved
-A *fact* is one thing about one decade: what's planted or growing, whether a part is broken, who has
-a room, or their mood.
+`stet prove` shows that these hold in every game. A *fact* is one thing about one decade, such as
+whether the roof leaks, who has the attic, or whether that lodger is happy.
 
-History:
-- Doing or undoing a job never changes a fact in a decade before the job's.
-- An undo takes out just its own job, and leaves the others in their order. All six decades are then
-  exactly as if the standing jobs were the only ones that you'd ever done.
+**History**
+- A job or an undo never changes a decade before the job's.
 - A fact only changes if the job bears on it directly, or a fact that it depends on has changed.
-- Each report is made from a list of every fact that changed, and no others. Each has a cause, which
-  is your job or undo, or an earlier changed fact that it depends on.
-- A changed mood is put down to a change of lodger, or else to a fact that really brings the
-  complaint about or really cures one. For other facts, picking the right cause is only tested.
+- An undo takes out just its own job. History is then as if you'd only ever done the others.
+- A report is made from a list of every fact that changed, and no others. The cause of each is your
+  job or undo, or another changed fact that it depends on.
+- The cause of a changed mood is a change of lodger, or a fact that really brings the complaint
+  about or cures one.
 
-Lodgers:
-- While an eviction stands, the lodger is out of their room from that decade on, and their
-  granddaughter has no room in any decade, even with a lease.
-- A lease comes before any other claim to a fit room, if its holder is in town and no eviction
-  cancels it. That goes for a granddaughter too. It's proved of the rule that picks the lodger. That
-  every lease reaches that rule, and which of two leases wins, is only tested.
+**Lodgers**
+- While an eviction stands, the lodger is out from its decade on, and their granddaughter never has
+  a room.
+- The rule that picks a fit room's lodger puts a lease first, if its holder is in town and no
+  eviction cancels it. That every lease reaches that rule is only tested.
 
-Hints:
-- If you can do a job now that wins at once, other than a granddaughter's lease, the hint's step is
-  such a job. If you can undo one now and win at once, its step is a job or an undo that does.
-- No hint's step gives a granddaughter a lease. Nor does any plan behind a hint, or behind the
-  dealing of a house.
+**Money**
+- Ending a turn collects just the unpaid rents of happy rooms. No room pays twice for one decade.
+- Your purse is your savings plus your rent, less the price of each job and undo. It never goes
+  below zero.
+- A report's "Rent book" lines are made from exact lists of the rents that have come due, that are
+  no longer due, and that would have come due but were collected before.
 
-Money and turns:
-- No room's rent is collected twice for one decade, and no receipt is ever lost. Ending a turn
-  collects from every happy room that has no receipt, and from no other.
-- Your purse is your savings plus the rent collected, less the price of each job and each undo. It's
-  never below zero.
-- A report's "Rent book" lines are made from exact lists of the rents that are now due, that are no
-  longer due, and that would now be due if they hadn't been collected before.
+**Turns and hints**
 - You never get more than three jobs a turn, counting undos.
 - Only ending a turn, or a job or an undo that isn't refused, changes the game.
-- A line with a room's name in it is never read as `end` or `quit`. It only ends your turn or your
-  game if it's read as a job or an undo.
-- A job stands until you give a command that's read as undoing it.
-- The game counts as won just when every room is happy in every decade. That it stops then, or after
-  the seventh turn, is only tested.
+- A job stands until you type a line that's read as undoing it.
+- A line that names a room is never read as `end` or `quit`.
+- The game counts as won just when every room is happy in every decade.
+- The step that a hint chooses never gives a granddaughter a lease. If any other job or undo that
+  you can do now would win at once, so does the hint's step.
 
 The proofs stop before anything is put into words, and don't rule out a crash. They take as given
-the prices, the rents, which facts a job bears on, and the rules in src/rules.stet, which say what
-each fact depends on and what each lodger complains of. The proofs about money, and about an evicted
-lodger's granddaughter, don't cover what `imagine` shows.
+the prices, the rents, which facts a job bears on, and the rules in src/rules.stet, which say how
+each fact follows from others. The proofs about money, and about an evicted lodger's granddaughter,
+don't cover what `imagine` shows.
 
-## What's only tested or checked
-The random games here mix undos in with their jobs.
+## What's only tested
+`stet test --scripts` tries these on examples, and many of them in random games too.
 
-- That the rules tell the right story, and so that a granddaughter does come when she should.
-  They're compared with a plain model in random games, which includes that the first of two leases
-  wins.
-- That a job can't be done again while it stands, so that one undo is always rid of it.
-- That a number's house hasn't changed, for the first hundred numbers.
-- What `jobs` lists, and which step a hint names if none wins at once, or several do.
-- That `people` marks just those whom an eviction keeps out, that a job that "makes no difference"
-  bars no lease, and that undoing a lodger's evictions lifts a refusal that blames them. Each is
-  tried in random games.
-- That the printed report is true. In random games, its lines are read back and compared with the
-  facts before and after each job, whether it's done or imagined. Every change has to be told, and
-  nothing else, and each cause has to bring its news about by a plain account of the rules. That a
-  lodger's coming or going isn't put down to a third person is only tested in this way.
-- That the printed report words a cure as a cure, and a complaint as a complaint. In random games,
-  each line about a mood is compared with a plain account of what stood in the lodger's way.
-- The printed "Rent book" lines, prices, rent rounds and status line, and that the third job ends
-  the turn. In random games, they're compared with accounts that the test keeps for itself.
-- That `look` and `house` show an earlier decade just as before a job, and that `look` shows a
-  decade's lodgers, damage and garden as they are. Both are tried in random games.
-- Which jobs are refused, the reading of commands, that the job that's done or undone is the one
-  that you typed, and all else that's printed.
-- That a house can be won is checked each time one is dealt, by playing it to a win in five turns.
-  It's proved that you get the house that passed, but only tested that the search for one ends.
-  Unless one step wins, a hint comes from the same planner, which can miss a longer win.
+- **The rules tell the right story.** They're compared with a plain model of the house, which
+  covers when a granddaughter comes and which of two leases wins.
+- **The printed report is true.** Tests read its lines back, and check that it tells every change
+  and nothing else, each with the right cause.
+- **The printed money is right.** Tests compare it with accounts that they keep for themselves.
+- **Commands do what they say.** This covers how a line is read, which jobs are refused, when a turn
+  or the game ends, which step a hint prefers, and all else that's printed.
+- **Each number keeps its house.** A test checks the first hundred numbers.
+
+That a house can be won is checked each time that one is dealt, by playing it to a win in five
+turns. It's proved that you get the house that passed, but only tested that the search for one ends.
